@@ -1,0 +1,86 @@
+// Vote counts, and whether the votes that are still out could change who leads.
+
+// This is far above any real electorate, and every JSON reader still takes such a number exactly.
+pub const max_count = 1_000_000_000_000_000
+
+pub type Count = Int where 0 <= it <= max_count
+
+// `votes` has a count for each candidate. `outstanding` is the most votes that may still come.
+pub type Tally {
+  pub readonly electorate: Count,
+  pub readonly outstanding: Count,
+  pub readonly votes: List<Count>,
+}
+  // No voter is counted twice, or is both counted and outstanding.
+  claim @votes.sum() + @outstanding <= @electorate
+
+pub data Lead { candidate: Size, margin: Count, is_secure: Bool }
+
+pub fn Tally.uncounted(electorate: Count, candidate_count: Size) -> Tally {
+  Tally { electorate, outstanding: electorate, votes: List.filled(candidate_count, 0) }
+}
+
+// Returns none if there are more votes than voters.
+pub fn Tally.counted(electorate: Count, votes: [Count], is_final: Bool) -> Tally? {
+  claim (result is none) == (votes.sum() > electorate)
+  claim if result is some(tally) {
+    tally.electorate == electorate
+      and tally.votes == votes
+      and tally.outstanding == if is_final { 0 } else { electorate - votes.sum() }
+  }
+
+  var uncounted = electorate
+  for at, count in votes {
+    invariant uncounted == electorate - votes[..at].sum()
+
+    uncounted = try Count.of(uncounted - count)
+  }
+
+  Tally { electorate, outstanding: if is_final { 0 } else { uncounted }, votes }
+}
+
+// Returns none if first place is shared, or if nobody has a vote.
+pub fn Tally.lead(self) -> Lead? {
+  claim (result is none) == every candidate in 0..@votes.size { not is_ahead(@votes, candidate, 0) }
+  claim if result is some(lead) {
+    lead.candidate < @votes.size
+      and is_ahead(@votes, lead.candidate, 0)
+      and lead.is_secure == is_ahead(@votes, lead.candidate, @outstanding)
+  }
+
+  leader = try @votes.find_max_by(count => count)
+  var runner_up: Count = 0
+  for candidate, count in @votes {
+    invariant every rival in 0..candidate { rival == leader or @votes[rival] <= runner_up }
+    invariant runner_up == 0
+      or any rival in 0..candidate { rival != leader and @votes[rival] == runner_up }
+
+    if candidate != leader { runner_up = max(runner_up, count) }
+  }
+
+  margin = @votes[leader] - runner_up
+  if margin == 0 { return none }
+  prove is_ahead(@votes, leader, 0)
+  Lead { candidate: leader, margin, is_secure: margin > @outstanding }
+}
+
+// Whether the candidate beats every rival by more than `gap`. One who is unopposed has to beat
+// zero.
+spec fn is_ahead(votes: [Count], candidate: Int, gap: Int) -> Bool {
+  0 <= candidate < votes.size
+    and votes[candidate] > gap
+    and every rival in 0..votes.size { rival == candidate or votes[candidate] - votes[rival] > gap }
+}
+
+// However the outstanding votes fall, nobody catches up with a leader who was called secure.
+pub proof fn secure_lead_is_never_caught(tally: Tally, late_votes: [Count]) {
+  require late_votes.size == tally.votes.size, late_votes.sum() <= tally.outstanding
+
+  claim if tally.lead() is some(lead) and lead.is_secure {
+    every rival in 0..late_votes.size {
+      rival == lead.candidate
+        or tally.votes[rival] + late_votes[rival]
+          < tally.votes[lead.candidate] + late_votes[lead.candidate]
+    }
+  }
+}
