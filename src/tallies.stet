@@ -39,6 +39,50 @@ pub fn Tally.counted(electorate: Count, votes: [Count], is_final: Bool) -> Tally
   Tally { electorate, outstanding: if is_final { 0 } else { uncounted }, votes }
 }
 
+// Returns none if a part has another number of candidates, or the electorate is too large to count.
+pub fn Tally.sum(parts: [Tally], candidate_count: Size) -> Tally? {
+  claim (result is not none) == (parts.all(part => part.votes.size == candidate_count)
+    and parts.sum(part => part.electorate) <= max_count)
+  claim if result is some(total) { is_sum(total, parts) and total.votes.size == candidate_count }
+
+  var total = Tally.uncounted(0, candidate_count)
+  for at, part in parts {
+    invariant is_sum(total, parts[..at]) and total.votes.size == candidate_count
+
+    if part.votes.size != candidate_count { return none }
+    if total.electorate + part.electorate > max_count { return none }
+    total = total.plus(part)
+  }
+
+  total
+}
+
+spec fn is_sum(total: Tally, parts: [Tally]) -> Bool {
+  total.electorate == parts.sum(part => part.electorate)
+    and total.outstanding == parts.sum(part => part.outstanding)
+    and every at in 0..total.votes.size {
+      total.votes[at] == parts.sum(part => part.votes.get(at) else 0)
+    }
+}
+
+fn Tally.plus(self, other: Tally) -> Tally {
+  require other.votes.size == @votes.size
+
+  var votes = List<Count>()
+  for at, count in @votes {
+    invariant votes.size == at and votes.sum() == @votes[..at].sum() + other.votes[..at].sum()
+    invariant every done in 0..at { votes[done] == @votes[done] + other.votes[done] }
+
+    votes.push(count + other.votes[at])
+  }
+
+  Tally {
+    electorate: @electorate + other.electorate,
+    outstanding: @outstanding + other.outstanding,
+    votes,
+  }
+}
+
 // Returns none if first place is shared, or if nobody has a vote.
 pub fn Tally.lead(self) -> Lead? {
   claim (result is none) == every candidate in 0..@votes.size { not is_ahead(@votes, candidate, 0) }

@@ -1,0 +1,132 @@
+// A page is one version of one region's results. Only this module can make one.
+import ./regions { Name, Region }
+import ./reports { Report }
+import ./tallies { Count, Tally }
+
+pub type Version = Int where it >= 0
+
+// A child's total, and the version of its page that this came from.
+pub data Row { version: Version, tally: Tally }
+
+// A polling place has a report once one has come, and every other region has a row for each child.
+pub type Page {
+  pub readonly region: Region,
+  pub readonly version: Version,
+  pub readonly candidates: List<Name>,
+  pub readonly total: Tally,
+  pub readonly rows: Map<Name, Row> = Map(),
+  pub readonly report: Report? = none,
+}
+  claim @total.votes.size == @candidates.size
+  claim if @region.is_place() { @rows.is_empty() } else { @report is none }
+
+  // Above a polling place, every column adds up.
+  claim every _, row in @rows { row.tally.votes.size == @candidates.size }
+  claim if not @region.is_place() {
+    @total.electorate == @rows.values().sum(row => row.tally.electorate)
+      and @total.outstanding == @rows.values().sum(row => row.tally.outstanding)
+      and every at in 0..@candidates.size {
+        @total.votes[at] == @rows.values().sum(row => row.tally.votes.get(at) else 0)
+      }
+  }
+
+  // A polling place shows its report, and any voter who may yet be counted is outstanding.
+  claim if @region.is_place() {
+    match @report {
+      none => @total.outstanding == @total.electorate
+      some(report) => @total.votes == report.votes
+        and @total.outstanding
+          == if report.status == :final { 0 } else { @total.electorate - report.votes.sum() }
+    }
+  }
+
+// A report or a row can't be of this region, since its electorate or its candidates don't fit.
+pub data Misfit {}
+
+pub fn Page.for_place(region: Region, candidates: [Name], electorate: Count) -> Page {
+  require region.is_place()
+
+  Page { region, version: 0, candidates, total: Tally.uncounted(electorate, candidates.size) }
+}
+
+pub fn Page.for_parent(region: Region, candidates: [Name], take rows: Map<Name, Row>) -> Page {
+  require not region.is_place()
+
+  total = total_of(rows, candidates.size) else fail Misfit {}
+  Page { region, version: 0, candidates, total, rows }
+}
+
+pub fn Page.row(self) -> Row { Row { version: @version, tally: @total } }
+
+// Returns the next version of a polling place's page, or none if it has this revision or a later
+// one.
+pub fn Page.with_report(self, report: Report) -> Page? {
+  require @region.is_place()
+  claim fails == (report.votes.size != @candidates.size or report.votes.sum() > @total.electorate)
+  claim if succeeds {
+    match result {
+      some(next) => next.report == report and follows(self, next)
+      none => @report is some(held) and held.revision >= report.revision
+    }
+  }
+
+  if report.votes.size != @candidates.size { fail Misfit {} }
+  total = report.tally(@total.electorate) else fail Misfit {}
+  if report.outcome(@report) != :applied { return none }
+  Page { ..self, version: @version + 1, total, report }
+}
+
+// Returns the next version of a parent's page, or none if no arrival is newer than the row that it
+// has. A row is replaced and never added to, so it does no harm for one to arrive twice.
+pub fn Page.with_rows(self, arrivals: Map<Name, Row>) -> Page? {
+  require not @region.is_place()
+  claim if succeeds {
+    match result {
+      some(next) => follows(self, next)
+        and every name, held in @rows { next.rows.get(name) == newer(held, arrivals.get(name)) }
+      none => every name, row in arrivals {
+        @rows.get(name) is some(held) and held.version >= row.version
+      }
+    }
+  }
+
+  var rows = copy @rows, has_news = false
+  for name, row in arrivals {
+    invariant every child, was in @rows {
+      rows.get(child) == if _rest.has(child) { was } else { newer(was, arrivals.get(child)) }
+    }
+
+    held = @rows.get(name) else fail Misfit {}
+    if row.tally.electorate != held.tally.electorate { fail Misfit {} }
+    if row.version > held.version {
+      rows[name] = row
+      has_news = true
+    }
+  }
+
+  if not has_news { return none }
+  total = total_of(rows, @candidates.size) else fail Misfit {}
+  Page { ..self, version: @version + 1, total, rows }
+}
+
+spec fn newer(held: Row, arrival: Row?) -> Row {
+  if arrival is some(row) and row.version > held.version { row } else { held }
+}
+
+fn total_of(rows: Map<Name, Row>, candidate_count: Size) -> Tally? {
+  Tally.sum(rows.values().map(row => row.tally), candidate_count)
+}
+
+// `next` is the version after `page`, and nothing in it has gone back to something older.
+pub spec fn follows(page: Page, next: Page) -> Bool {
+  next.region == page.region
+    and next.candidates == page.candidates
+    and next.version == page.version + 1
+    and (page.report is none
+      or (page.report is some(held)
+        and next.report is some(report)
+        and report.revision > held.revision))
+    and every name, held in page.rows {
+      next.rows.get(name) is some(row) and (row == held or row.version > held.version)
+    }
+}

@@ -1,0 +1,55 @@
+import ./regions { nation }
+
+const candidates: List<Name> = ["Ada", "Bo"]
+
+fn place(electorate: Count) -> Page {
+  Page.for_place(Region { names: ["Ohio", "Dayton", "Ward 1"] }, candidates, electorate)
+}
+
+fn reported(page: Page, report: Report) -> Page {
+  page.with_report(report) else panic("the report is newer")
+}
+
+fn final(revision: Int, take votes: List<Count>) -> Report {
+  Report { revision, status: :final, votes }
+}
+
+fn parent() -> Page {
+  Page.for_parent(nation(), candidates, Map.of_pairs([
+    ("a", place(10).row()),
+    ("b", place(20).row()),
+  ]))
+}
+
+test "a correction replaces the report, and the old one can't come back" {
+  page = reported(reported(place(10), final(1, [4, 3])), final(5, [3, 4]))
+  expect page.version == 2 and page.total.votes == [3, 4] and page.total.outstanding == 0
+  expect page.with_report(final(each(1, 5), [4, 3])) is none
+}
+
+test "a withdrawal makes the whole place outstanding again" {
+  withdrawal = Report { revision: 2, status: :withdrawn, votes: [0, 0] }
+  page = reported(reported(place(10), final(1, [4, 3])), withdrawal)
+  expect page.total == place(10).total
+  expect page.with_report(final(1, [4, 3])) is none
+}
+
+test "a report has to fit its place" {
+  expect place(10).with_report(final(1, [6, 5])) fails Misfit {}
+  expect place(10).with_report(final(1, [6])) fails Misfit {}
+}
+
+test "a parent takes several children in one version, and each only once" {
+  a = reported(place(10), final(1, [4, 3]))
+  b = reported(place(20), Report { revision: 1, status: :partial, votes: [1, 5] })
+  arrivals: Map<Name, Row> = Map.of_pairs([("a", a.row()), ("b", b.row())])
+  page = parent().with_rows(arrivals) else panic("both are newer")
+  expect page.version == 1 and page.total.votes == [5, 8] and page.total.outstanding == 14
+  expect page.with_rows(arrivals) is none
+  expect page.with_rows(Map.of_pairs([("a", place(10).row())])) is none
+}
+
+test "a row has to fit its parent" {
+  row = reported(place(10), final(1, [4, 3])).row()
+  expect parent().with_rows(Map.of_pairs([(each("b", "c"), row)])) fails Misfit {}
+}
