@@ -1,4 +1,5 @@
 // A page is one version of one region's results. Only this module can make one.
+import json { Json }
 import ./regions { Name, Region }
 import ./reports { Report }
 import ./tallies { Count, Tally }
@@ -39,6 +40,8 @@ pub type Page {
           == if report.status == :final { 0 } else { @total.electorate - report.votes.sum() }
     }
   }
+
+pub Page is Json { is_saved = true }
 
 // A report or a row can't be of this region, since its electorate or its candidates don't fit.
 pub data Misfit {}

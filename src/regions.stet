@@ -3,7 +3,8 @@
 // Each region is a folder, and this is the longest name that Linux allows for one.
 const max_name_bytes = 255
 
-pub const name_rule = "1 to {max_name_bytes} bytes, with no slash, control character, leading dot or outer space"
+pub const name_rule =
+  "1 to {max_name_bytes} bytes, with no slash, control character, leading dot or outer space"
 
 pub type Name = Text where is_name(it)
 

@@ -1,4 +1,5 @@
 // Vote counts, and whether the votes that are still out could change who leads.
+import json { Json }
 
 // This is far above any real electorate, and every JSON reader still takes such a number exactly.
 pub const max_count = 1_000_000_000_000_000
@@ -13,6 +14,8 @@ pub type Tally {
 }
   // No voter is counted twice, or is both counted and outstanding.
   claim @votes.sum() + @outstanding <= @electorate
+
+pub Tally is Json
 
 pub data Lead { candidate: Size, margin: Count, is_secure: Bool }
 
@@ -41,8 +44,9 @@ pub fn Tally.counted(electorate: Count, votes: [Count], is_final: Bool) -> Tally
 
 // Returns none if a part has another number of candidates, or the electorate is too large to count.
 pub fn Tally.sum(parts: [Tally], candidate_count: Size) -> Tally? {
-  claim (result is not none) == (parts.all(part => part.votes.size == candidate_count)
-    and parts.sum(part => part.electorate) <= max_count)
+  claim (result is not none)
+    == (parts.all(part => part.votes.size == candidate_count)
+      and parts.sum(part => part.electorate) <= max_count)
   claim if result is some(total) { is_sum(total, parts) and total.votes.size == candidate_count }
 
   var total = Tally.uncounted(0, candidate_count)

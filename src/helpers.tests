@@ -1,0 +1,17 @@
+// A small election, for the tests that run the real main on a simulated machine.
+import server/scenarios { CommandResult }
+
+pub const map = """
+  state,town,place,electorate
+  Ohio,Dayton,North,100
+  Ohio,Dayton,South,200
+  Ohio,Akron,East,50
+  Utah,Provo,West,150
+
+  """
+
+pub const init_command = "init site map.csv -c Ada -c Bo"
+
+pub fn refusal(message: Str) -> CommandResult {
+  CommandResult { exit_code: 1, stderr: "totals: {message}\n" }
+}
