@@ -2,28 +2,37 @@
 import cli
 import io
 import system
-import ./failures { Refused }
+import ./failures { Damaged, Refused }
 import ./maps
-import ./regions { Name, name_rule }
+import ./pages { Page }
+import ./regions { Name, Region, name_rule, nation }
 import ./sheets
 import ./sites { Site }
+import ./views
 
 // Carries polling results up a tree of regional pages whose parts always add up.
 type Command =
   | init(site: cli.File, map: cli.FileOrDash, Init)  // start an election from a CSV of places
+  | show(site: cli.File, region: Text?, Show)  // print the nation's table, or STATE/TOWN/PLACE's
 
 data Init {
   candidates: List<Text>,  // give this once for each candidate
 }
 
+data Show {
+  json: Bool,  // print each page as a line of JSON
+}
+
 Command is cli.Cli
 Init is cli.Cli { candidates as "-c --candidate NAME" }
+Show is cli.Cli
 
 fn main() -> u8 {
   command = cli.read<Command>("totals") catch e { return cli.report(e) }
   run(command) catch failure {
     match failure {
       Refused(e) => report(1, e.message)
+      Damaged(e) => report(3, e.message)
       io.Error(e) => report(3, e.unquoted())
     }
   }
@@ -35,14 +44,15 @@ fn report(exit_code: u8, message: Str) -> u8 {
 
 fn run(command: Command) -> u8 {
   match command {
-    :init(site, map, options) => init(Site { folder: site.path() }, map, options)
+    :init(site, map, options) => init(site.path(), map, options)
+    :show(site, region, options) => show(Site.open(site.path()), region, options)
   }
 }
 
-fn init(site: Site, map: cli.FileOrDash, options: Init) -> u8 {
+fn init(folder: Path, map: cli.FileOrDash, options: Init) -> u8 {
   candidates = candidate_names(options.candidates)
   first_pages = maps.first_pages(read_input(map.path()), candidates)
-  site.create(first_pages)
+  sites.create(folder, first_pages)
   place_count = first_pages.count(page => page.region.is_place())
   Console.print(place_count.with_noun("polling place", "polling places"))
   0
@@ -62,6 +72,19 @@ fn candidate_names(words: [Text]) -> List<Name> {
 
     Name.of(word) else fail Refused { message: "a candidate's name has to be {name_rule}" }
   })
+}
+
+fn show(site: Site, region: Text?, options: Show) -> u8 {
+  page = if region is some(path) { page_at(site, path) } else { site.latest(nation()) }
+  io.with_stdout(
+    add => add(if options.json { views.json_line(page) } else { views.table_text(page) })
+  )
+  0
+}
+
+fn page_at(site: Site, path: Str) -> Page {
+  if Region.parse(path) is some(region) and site.find(region) is some(page) { return page }
+  fail Refused { message: "{path} isn't on the map" }
 }
 
 // Reads standard input if there's no file.

@@ -1,9 +1,16 @@
 // These tests run the real main on a simulated machine.
-import server/scenarios { CommandResult, check_concurrent, read_file, run_command }
+import server/scenarios { CommandResult, check_concurrent, read_file, run_command, write_file }
 import ./helpers { init_command, map, refusal }
 
 fn with_map(scene: fn()) {
   scenarios.run(main, autostart: false, files: [("map.csv", map)], scene)
+}
+
+fn with_election(scene: fn()) {
+  with_map(() => {
+    expect run_command(init_command).exit_code == 0
+    scene()
+  })
 }
 
 test "init gives each region a page, and never starts over" with scenarios {
@@ -43,4 +50,47 @@ test "init refuses bad candidates" with scenarios {
 
 test "of two inits at once, one wins" with scenarios {
   with_map(() => check_concurrent(init_command, "init site map.csv -c Cy", busy: ["another init"]))
+}
+
+test "show prints any region's table" with scenarios {
+  with_election(() => {
+    expect run_command("show site").stdout == """
+      Nation, version 0
+             Version  Ada  Bo  Outstanding  Electorate
+      Ohio         0    0   0          350         350
+      Utah         0    0   0          150         150
+      Total             0   0          500         500
+      Nobody leads, with 500 outstanding.
+
+      """
+    expect run_command("show site Ohio/Akron/East --json").stdout
+      == `{"region":{"names":["Ohio","Akron","East"]},"version":0,"candidates":["Ada","Bo"],`
+        + `"total":{"electorate":50,"outstanding":50,"votes":[0,0]},"rows":{},"lead":null}`
+        + "\n"
+  })
+}
+
+test "show refuses what isn't there" with scenarios {
+  path = each("Iowa", "Ohio/Provo", "..", "Ohio/Akron/East/Annex")
+  with_election(() => {
+    expect run_command("show site {path}") == refusal("{path} isn't on the map")
+    expect run_command("show elsewhere") == refusal("the site has no election")
+  })
+}
+
+test "a page that doesn't add up is never shown" with scenarios {
+  with_election(() => {
+    file = "site/nation/regions/Utah/page.json"
+    page = read_file(file) else panic("init wrote it")
+    write_file(
+      file,
+      page.replace(
+        `"outstanding":150,"votes":[0,0]},"rows"`,
+        `"outstanding":0,"votes":[9,0]},"rows"`,
+      ),
+    )
+    shown = run_command("show site Utah")
+    expect shown.exit_code == 3 and shown.stdout == ""
+    expect shown.stderr.starts_with("totals: a page of Utah is damaged: ")
+  })
 }

@@ -22,6 +22,13 @@ pub data Region { names: List<Name> } where names.size <= place_depth
 
 pub fn nation() -> Region { Region { names: [] } }
 
+// Reads a path such as Ohio/Dayton.
+pub fn Region.parse(path: Str) -> Region? {
+  var names = List<Name>()
+  for part in path.split('/') { names.push(try Name.of(part)) }
+  if names.size <= place_depth { Region { names } } else { none }
+}
+
 pub fn Region.is_place(self) -> Bool { @names.size == place_depth }
 
 pub fn Region.child(self, name: Name) -> Region {

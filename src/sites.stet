@@ -4,22 +4,23 @@
 //   regions/    a folder for each child
 import io
 import json
-import ./failures { Refused }
+import ./failures { Damaged, Refused }
 import ./pages { Page }
 import ./regions { Region }
 
-pub data Site { folder: Path }
+pub type Site { pub readonly folder: Path }
 
 // Builds the tree under another name and then renames it, so that it appears whole or not at all.
-pub fn Site.create(self, first_pages: [Page]) {
-  io.make_folders(@folder)
-  _lock = io.lock("{@folder}/", wait: 0s) catch io.Error { reason: :busy, .. } {
+pub fn create(top: Path, first_pages: [Page]) {
+  site = Site { folder: top }
+  io.make_folders(top)
+  _lock = io.lock("{top}/", wait: 0s) catch io.Error { reason: :busy, .. } {
     fail Refused { message: "another init is at work on the site" }
   }
 
-  if io.exists(@tree()) { fail Refused { message: "the site already has an election" } }
+  if io.exists(site.tree()) { fail Refused { message: "the site already has an election" } }
 
-  draft: Path = "{@folder}/.nation-draft"
+  draft: Path = "{top}/.nation-draft"
   io.remove_tree(draft)
   for page in first_pages {
     folder = folder_below(draft, page.region)
@@ -28,8 +29,39 @@ pub fn Site.create(self, first_pages: [Page]) {
   }
 
   io.sync_tree(draft)
-  io.rename(draft, @tree())
+  io.rename(draft, site.tree())
 }
+
+// Returns the site that `create` made in this folder.
+pub fn Site.open(folder: Path) -> Site {
+  site = Site { folder }
+  if not io.exists(site.tree()) { fail Refused { message: "the site has no election" } }
+  site
+}
+
+// Returns none if the map has no such region.
+pub fn Site.find(self, region: Region) -> Page? {
+  if io.exists(@folder_of(region)) { @latest(region) } else { none }
+}
+
+// This needs no lock, since a page is replaced whole.
+pub fn Site.latest(self, region: Region) -> Page { read_page(@latest_file(region), region) }
+
+fn read_page(file: Path, region: Region) -> Page {
+  page = json.decode_saved<Page>(io.read(file)) catch json.Error(e) {
+    fail Damaged { message: "a page of {region.title()} is damaged: {e}" }
+  }
+
+  if page.region != region {
+    fail Damaged { message: "a page of {page.region.title()} is filed under {region.title()}" }
+  }
+
+  page
+}
+
+fn Site.latest_file(self, region: Region) -> Path { "{@folder_of(region)}/page.json" }
+
+fn Site.folder_of(self, region: Region) -> Path { folder_below(@tree(), region) }
 
 fn Site.tree(self) -> Path { "{@folder}/nation" }
 

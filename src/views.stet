@@ -1,0 +1,58 @@
+// How a page is shown to readers.
+import format
+import json { Json }
+import unicode
+import ./pages { Page }
+import ./regions { Name }
+import ./tallies { Count, Tally }
+
+data JsonPage { page: format.Flat<Page>, lead: NamedLead? }
+data NamedLead { candidate: Name, margin: Count, is_secure: Bool }
+
+JsonPage is Json { writes_null = true }
+
+pub fn json_line(page: Page) -> Text {
+  json.encode(JsonPage { page: format.Flat { value: page }, lead: named_lead(page) }) + "\n"
+}
+
+pub fn table_text(page: Page) -> Text {
+  var lines: List<List<Text>> = [
+    ["", "Version"] + page.candidates.map(name => Text(name)) + ["Outstanding", "Electorate"],
+  ]
+  for name, row in page.rows { lines.push(cells(name, "{row.version}", row.tally)) }
+  lines.push(cells("Total", "", page.total))
+  alignments =
+    List.filled_by(lines[0].size, at => if at == 0 { unicode.Align.left } else { :right })
+  "{heading(page)}\n{unicode.format_table(lines, alignments)}{verdict(page)}\n"
+}
+
+fn heading(page: Page) -> Text {
+  title = "{page.region.title()}, version {page.version}"
+  report = page.report else return title
+  "{title}: revision {report.revision}, {report.status.name}"
+}
+
+fn cells(label: Str, version: Str, tally: Tally) -> List<Text> {
+  var texts: List<Text> = [label, version]
+  for count in tally.votes + [tally.outstanding, tally.electorate] {
+    texts.push(count.with_commas())
+  }
+
+  texts
+}
+
+fn verdict(page: Page) -> Text {
+  outstanding = "with {page.total.outstanding.with_commas()} outstanding"
+  lead = named_lead(page) else return "Nobody leads, {outstanding}."
+  outlook = if lead.is_secure { "The lead is secure" } else { "The lead could still change" }
+  "{lead.candidate} leads by {lead.margin.with_commas()}, {outstanding}. {outlook}."
+}
+
+fn named_lead(page: Page) -> NamedLead? {
+  lead = try page.total.lead()
+  NamedLead {
+    candidate: page.candidates[lead.candidate],
+    margin: lead.margin,
+    is_secure: lead.is_secure,
+  }
+}

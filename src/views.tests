@@ -1,0 +1,31 @@
+import ./regions { Region }
+import ./reports { Report }
+
+fn partial_page(take votes: List<Count>) -> Page {
+  first = Page.for_place(Region { names: ["Ohio", "Dayton", "North"] }, ["Ada", "Bo"], 2000)
+  first.with_report(Report { revision: 4, status: :partial, votes }) else panic("it's the first")
+}
+
+test "a polling place's table names its report" {
+  expect table_text(partial_page([200, 1001])) == """
+    Ohio/Dayton/North, version 1: revision 4, partial
+           Version  Ada     Bo  Outstanding  Electorate
+    Total           200  1,001          799       2,000
+    Bo leads by 801, with 799 outstanding. The lead is secure.
+
+    """
+}
+
+test "a lead that could become a tie isn't shown as secure" {
+  page = partial_page([200, 1000])
+  expect table_text(page)
+    .ends_with("Bo leads by 800, with 800 outstanding. The lead could still change.\n")
+  expect json_line(page).contains(`"lead":{"candidate":"Bo","margin":800,"is_secure":false}`)
+  expect json_line(partial_page([200, 1001])).contains(`"margin":801,"is_secure":true}`)
+}
+
+test "a tie has no lead" {
+  page = partial_page([1000, 1000])
+  expect table_text(page).ends_with("Nobody leads, with 0 outstanding.\n")
+  expect json_line(page).contains(`"lead":null`)
+}
