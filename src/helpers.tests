@@ -1,5 +1,5 @@
 // A small election, for the tests that run the real main on a simulated machine.
-import server/scenarios { CommandResult }
+import server/scenarios { CommandResult, run_command }
 
 pub const map = """
   state,town,place,electorate
@@ -14,4 +14,10 @@ pub const init_command = "init site map.csv -c Ada -c Bo"
 
 pub fn refusal(message: Str) -> CommandResult {
   CommandResult { exit_code: 1, stderr: "totals: {message}\n" }
+}
+
+pub const header = "state,town,place,revision,status,Ada,Bo"
+
+pub fn import_lines(lines: [Str]) -> CommandResult {
+  run_command("import site -", input: "{header}\n{lines.map(line => "{line}\n").join("")}")
 }

@@ -2,17 +2,20 @@
 import cli
 import io
 import system
+import ./changes { Change }
+import ./climbs
 import ./failures { Damaged, Refused }
 import ./maps
 import ./pages { Page }
 import ./regions { Name, Region, name_rule, nation }
-import ./sheets
+import ./reports { Outcome }
 import ./sites { Site }
 import ./views
 
 // Carries polling results up a tree of regional pages whose parts always add up.
 type Command =
   | init(site: cli.File, map: cli.FileOrDash, Init)  // start an election from a CSV of places
+  | import_reports(site: cli.File, reports: cli.FileOrDash)  // carry a CSV of reports to the top
   | show(site: cli.File, region: Text?, Show)  // print the nation's table, or STATE/TOWN/PLACE's
 
 data Init {
@@ -23,17 +26,21 @@ data Show {
   json: Bool,  // print each page as a line of JSON
 }
 
-Command is cli.Cli
+Command is cli.Cli { import_reports as "import" }
 Init is cli.Cli { candidates as "-c --candidate NAME" }
 Show is cli.Cli
+
+const exit_refused: u8 = 1
+const exit_broken: u8 = 3
+const exit_conflict: u8 = 4
 
 fn main() -> u8 {
   command = cli.read<Command>("totals") catch e { return cli.report(e) }
   run(command) catch failure {
     match failure {
-      Refused(e) => report(1, e.message)
-      Damaged(e) => report(3, e.message)
-      io.Error(e) => report(3, e.unquoted())
+      Refused(e) => report(exit_refused, e.message)
+      Damaged(e) => report(exit_broken, e.message)
+      io.Error(e) => report(exit_broken, e.unquoted())
     }
   }
 }
@@ -45,6 +52,7 @@ fn report(exit_code: u8, message: Str) -> u8 {
 fn run(command: Command) -> u8 {
   match command {
     :init(site, map, options) => init(site.path(), map, options)
+    :import_reports(site, reports) => import_reports(Site.open(site.path()), reports)
     :show(site, region, options) => show(Site.open(site.path()), region, options)
   }
 }
@@ -64,7 +72,7 @@ fn candidate_names(words: [Text]) -> List<Name> {
   }
 
   // Each candidate heads a column in a file of reports, beside these.
-  var columns = Set.of(sheets.place_columns + ["revision", "status"])
+  var columns = Set.of(changes.fixed_columns)
   words.map(word => {
     if not columns.add(word) {
       fail Refused { message: "two columns would be named {word}" }
@@ -72,6 +80,29 @@ fn candidate_names(words: [Text]) -> List<Name> {
 
     Name.of(word) else fail Refused { message: "a candidate's name has to be {name_rule}" }
   })
+}
+
+fn import_reports(site: Site, reports: cli.FileOrDash) -> u8 {
+  batch = changes.read(site, read_input(reports.path()))
+  outcomes = climbs.carry(site, batch)
+  Console.print(summary(outcomes))
+  report_conflicts(batch, outcomes)
+}
+
+fn summary(outcomes: [Outcome]) -> Text {
+  Outcome.all.map(kind => "{outcomes.count(outcome => outcome == kind)} {kind.name}").join(", ")
+}
+
+// Returns the exit code.
+fn report_conflicts(batch: [Change], outcomes: [Outcome]) -> u8 {
+  var exit_code: u8 = 0
+  for at, change in batch {
+    if outcomes[at] != :conflicting { continue }
+    message = "{change.place.title()} already has a different revision {change.report.revision}"
+    exit_code = report(exit_conflict, message)
+  }
+
+  exit_code
 }
 
 fn show(site: Site, region: Text?, options: Show) -> u8 {

@@ -1,6 +1,6 @@
 // These tests run the real main on a simulated machine.
 import server/scenarios { CommandResult, check_concurrent, read_file, run_command, write_file }
-import ./helpers { init_command, map, refusal }
+import ./helpers { header, import_lines, init_command, map, refusal }
 
 fn with_map(scene: fn()) {
   scenarios.run(main, autostart: false, files: [("map.csv", map)], scene)
@@ -92,5 +92,72 @@ test "a page that doesn't add up is never shown" with scenarios {
     shown = run_command("show site Utah")
     expect shown.exit_code == 3 and shown.stdout == ""
     expect shown.stderr.starts_with("totals: a page of Utah is damaged: ")
+  })
+}
+
+test "reports climb to the nation, in one version for each region" with scenarios {
+  with_election(() => {
+    expect import_lines([
+      "Ohio,Dayton,North,1,final,70,20", "Ohio,Dayton,South,1,partial,150,10",
+      "Ohio,Akron,East,1,final,30,15",
+    ]) == CommandResult { stdout: "3 applied, 0 repeated, 0 outdated, 0 conflicting\n" }
+    expect run_command("show site").stdout == """
+      Nation, version 1
+             Version  Ada  Bo  Outstanding  Electorate
+      Ohio         1  250  45           40         350
+      Utah         0    0   0          150         150
+      Total           250  45          190         500
+      Ada leads by 205, with 190 outstanding. The lead is secure.
+
+      """
+
+    expect import_lines(["Ohio,Akron,East,2,withdrawn,,"]).exit_code == 0
+    expect run_command("show site").stdout
+      .ends_with("Ada leads by 190, with 240 outstanding. The lead could still change.\n")
+  })
+}
+
+test "repeats, older revisions and conflicts change nothing" with scenarios {
+  with_election(() => {
+    expect import_lines(["Utah,Provo,West,2,final,7,2"]).exit_code == 0
+    shown = run_command("show site")
+    expect import_lines(["Utah,Provo,West,2,final,7,2", "Utah,Provo,West,1,withdrawn,0,0"])
+      == CommandResult { stdout: "0 applied, 1 repeated, 1 outdated, 0 conflicting\n" }
+    expect import_lines(["Utah,Provo,West,2,final,2,7"]) == CommandResult {
+      exit_code: 4,
+      stdout: "0 applied, 0 repeated, 0 outdated, 1 conflicting\n",
+      stderr: "totals: Utah/Provo/West already has a different revision 2\n",
+    }
+
+    expect run_command("show site") == shown
+  })
+}
+
+test "columns are found by their names" with scenarios {
+  with_election(() => {
+    input = "Bo,Ada,status,revision,place,town,state\r\n9,1,final,0,West,Provo,Utah\r\n"
+    expect run_command("import site -", input: input).exit_code == 0
+    expect run_command("show site Utah").stdout.contains("Bo leads by 8")
+    expect run_command("import site -", input: input.replace("Bo", "Cy"))
+      == refusal("the columns have to be {header}")
+  })
+}
+
+test "one bad line refuses the whole file" with scenarios {
+  (line, message) = each(
+    ("Utah,Provo,East,1,final,1,1", "Utah/Provo/East isn't on the map"),
+    ("Iowa,Provo,West,1,final,1,1", "Iowa/Provo/West isn't on the map"),
+    ("Ohio,Akron,East,1,final,50,1", "Ohio/Akron/East has only 50 voters"),
+    ("Ohio,Akron,East,1,final,,1", "Ada has to be a whole number from 0 to 1,000,000,000,000,000"),
+    ("Ohio,Akron,East,1,done,1,1", "status has to be partial, final or withdrawn"),
+    ("Ohio,Akron,East,1,withdrawn,0,1", "a withdrawn report can't have votes"),
+    (
+      "Ohio,Akron,East,9223372036854775808,final,1,1",
+      "revision has to be a whole number from 0 to 9,223,372,036,854,775,807",
+    ),
+  )
+  with_election(() => {
+    expect import_lines(["Utah,Provo,West,1,final,7,2", line]) == refusal("line 3: {message}")
+    expect run_command("show site Utah/Provo/West").stdout.contains("version 0")
   })
 }

@@ -9,7 +9,7 @@ pub const place_columns: List<Text> = ["state", "town", "place"]
 pub type Line { reader: read csv.Reader }
 
 // The sheet has to have just these columns, in any order.
-pub fn read<T: Owned>(text: Str, columns: [Text], parse: fn(Line) -> T fails Refused) -> List<T> {
+pub fn read<T: Owned, E>(text: Str, columns: [Text], parse: fn(Line) -> T fails E) -> List<T> {
   // A file that's cut off in its last number would otherwise pass, with the wrong number.
   if not text.ends_with("\n") {
     fail Refused { message: "the input doesn't end with a newline, so it may be cut short" }

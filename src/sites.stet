@@ -1,11 +1,12 @@
 // Keeps the tree of pages on disk. The nation's folder is SITE/nation, and each region's has:
 //
-//   page.json   its latest page
-//   regions/    a folder for each child
+//   page.json        its latest page
+//   version-N.json   each earlier page, which never changes
+//   regions/         a folder for each child
 import io
 import json
 import ./failures { Damaged, Refused }
-import ./pages { Page }
+import ./pages { Page, Row, Version, follows }
 import ./regions { Region }
 
 pub type Site { pub readonly folder: Path }
@@ -47,6 +48,34 @@ pub fn Site.find(self, region: Region) -> Page? {
 // This needs no lock, since a page is replaced whole.
 pub fn Site.latest(self, region: Region) -> Page { read_page(@latest_file(region), region) }
 
+// Returns the region's latest total. A parent may only name a version that a power cut can't take
+// back, and this one's writer may not have synced it yet, or may have been killed first.
+pub fn Site.durable_row(self, region: Region) -> Row {
+  row = @latest(region).row()
+  @make_durable(region)
+  row
+}
+
+pub fn Site.make_durable(self, region: Region) { io.sync(@folder_of(region)) }
+
+// The right to publish a region's next version. `page` stays its latest for as long as this is
+// held.
+pub unique type Turn { pub readonly page: Page, site: Site, lock: io.Lock }
+
+// Waits for an flock on the region's folder, which the kernel releases if its holder dies.
+pub fn Site.take_turn(self, region: Region) -> Turn {
+  lock = io.lock("{@folder_of(region)}/")
+  Turn { page: @latest(region), site: self, lock }
+}
+
+pub fn Turn.publish(take self, next: Page) {
+  proved require follows(@page, next)
+
+  // The old page is put away first, so a version that has been named can always be read.
+  io.save(@site.version_file(@page.region, @page.version), json.encode(@page))
+  io.save(@site.latest_file(@page.region), json.encode(next))
+}
+
 fn read_page(file: Path, region: Region) -> Page {
   page = json.decode_saved<Page>(io.read(file)) catch json.Error(e) {
     fail Damaged { message: "a page of {region.title()} is damaged: {e}" }
@@ -60,6 +89,10 @@ fn read_page(file: Path, region: Region) -> Page {
 }
 
 fn Site.latest_file(self, region: Region) -> Path { "{@folder_of(region)}/page.json" }
+
+fn Site.version_file(self, region: Region, version: Version) -> Path {
+  "{@folder_of(region)}/version-{version}.json"
+}
 
 fn Site.folder_of(self, region: Region) -> Path { folder_below(@tree(), region) }
 

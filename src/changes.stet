@@ -1,0 +1,50 @@
+// Reads an importer's reports, and checks every one against the map before any is applied.
+import ./pages { Page }
+import ./regions { Name, Region, nation }
+import ./reports { Report, Revision, Status }
+import ./sheets { Line }
+import ./sites { Site }
+import ./tallies { Count }
+
+pub data Change { place: Region, report: Report } where place.is_place()
+
+// A file of reports has these columns, and one for each candidate.
+pub const fixed_columns: List<Text> = sheets.place_columns + ["revision", "status"]
+
+pub fn read(site: Site, text: Str) -> List<Change> {
+  candidates = site.latest(nation()).candidates
+  var towns = Map<Region, Page?>()
+  sheets.read(text, fixed_columns + candidates.map(name => Text(name)), line => {
+    change = Change { place: line.place(), report: parse_report(line, candidates) }
+    (town, name) = change.place.parent_and_name() else panic("a place is in a town")
+    if not towns.has(town) { towns[town] = site.find(town) }
+
+    row = towns[town]?.rows.get(name)
+      else fail line.refusal("{change.place.title()} isn't on the map")
+    electorate = row.tally.electorate
+    if change.report.tally(electorate) is none {
+      fail line.refusal("{change.place.title()} has only {electorate.with_noun("voter", "voters")}")
+    }
+
+    change
+  })
+}
+
+fn parse_report(line: Line, candidates: [Name]) -> Report {
+  revision = parse_revision(line.cell("revision")) else fail line.refusal(
+    "revision has to be a whole number from 0 to {Int.max_value().with_commas()}"
+  )
+  status = Status.from_name(line.cell("status"))
+    else fail line.refusal("status has to be partial, final or withdrawn")
+  if status != :withdrawn {
+    return Report { revision, status, votes: candidates.map(name => line.count(name)) }
+  }
+
+  if candidates.any(name => line.cell(name) is not "" | "0") {
+    fail line.refusal("a withdrawn report can't have votes")
+  }
+
+  Report { revision, status, votes: List.filled(candidates.size, Count(0)) }
+}
+
+fn parse_revision(text: Str) -> Revision? { Revision.of(try text.parse_digits(10)) }
