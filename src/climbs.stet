@@ -46,10 +46,14 @@ fn deliver(site: Site, place: Region, report: Report) -> Outcome {
   outcome
 }
 
+// Brings these children up to date in their parent's page, along with any others that are waiting.
 fn absorb(site: Site, parent: Region, children: Set<Name>) {
   turn = site.take_turn(parent)
   var arrivals = Map<Name, Row>()
-  for name in children { arrivals[name] = site.durable_row(parent.child(name)) }
+  for name in children.union(Set.of(turn.take_waiting())) {
+    arrivals[name] = site.durable_row(parent.child(name))
+  }
+
   next = turn.page.with_rows(arrivals) catch _ {
     fail Damaged { message: "the page of {parent.title()} doesn't fit those of its children" }
   }

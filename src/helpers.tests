@@ -1,7 +1,8 @@
 // A small election, for the tests that run the real main on a simulated machine.
 import server/scenarios { CommandResult, run_command }
+import ./main
 
-pub const map = """
+const map = """
   state,town,place,electorate
   Ohio,Dayton,North,100
   Ohio,Dayton,South,200
@@ -11,6 +12,17 @@ pub const map = """
   """
 
 pub const init_command = "init site map.csv -c Ada -c Bo"
+
+pub fn with_map(scene: fn()) {
+  scenarios.run(main.main, autostart: false, files: [("map.csv", map)], scene)
+}
+
+pub fn with_election(scene: fn()) {
+  with_map(() => {
+    expect run_command(init_command).exit_code == 0
+    scene()
+  })
+}
 
 pub fn refusal(message: Str) -> CommandResult {
   CommandResult { exit_code: 1, stderr: "totals: {message}\n" }

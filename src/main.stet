@@ -34,7 +34,7 @@ const exit_refused: u8 = 1
 const exit_broken: u8 = 3
 const exit_conflict: u8 = 4
 
-fn main() -> u8 {
+pub fn main() -> u8 {
   command = cli.read<Command>("totals") catch e { return cli.report(e) }
   run(command) catch failure {
     match failure {

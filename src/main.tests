@@ -1,17 +1,6 @@
 // These tests run the real main on a simulated machine.
 import server/scenarios { CommandResult, check_concurrent, read_file, run_command, write_file }
-import ./helpers { header, import_lines, init_command, map, refusal }
-
-fn with_map(scene: fn()) {
-  scenarios.run(main, autostart: false, files: [("map.csv", map)], scene)
-}
-
-fn with_election(scene: fn()) {
-  with_map(() => {
-    expect run_command(init_command).exit_code == 0
-    scene()
-  })
-}
+import ./helpers { header, import_lines, init_command, refusal, with_election, with_map }
 
 test "init gives each region a page, and never starts over" with scenarios {
   with_map(() => {

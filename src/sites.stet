@@ -2,12 +2,13 @@
 //
 //   page.json        its latest page
 //   version-N.json   each earlier page, which never changes
+//   waiting/         an empty file for each child with a version that may not be absorbed yet
 //   regions/         a folder for each child
 import io
 import json
 import ./failures { Damaged, Refused }
 import ./pages { Page, Row, Version, follows }
-import ./regions { Region }
+import ./regions { Name, Region }
 
 pub type Site { pub readonly folder: Path }
 
@@ -26,6 +27,7 @@ pub fn create(top: Path, first_pages: [Page]) {
   for page in first_pages {
     folder = folder_below(draft, page.region)
     io.make_folders(folder, durable: false)
+    if not page.region.is_place() { io.make_folders("{folder}/waiting", durable: false) }
     io.save("{folder}/page.json", json.encode(page), durable: false)
   }
 
@@ -74,6 +76,24 @@ pub fn Turn.publish(take self, next: Page) {
   // The old page is put away first, so a version that has been named can always be read.
   io.save(@site.version_file(@page.region, @page.version), json.encode(@page))
   io.save(@site.latest_file(@page.region), json.encode(next))
+  @site.mark_waiting(@page.region)
+}
+
+// A mark only lets another importer do the work sooner. Whoever left it still climbs to the parent,
+// so it needn't be durable, and nothing is lost if the importer that takes it dies.
+fn Site.mark_waiting(self, region: Region) {
+  (parent, name) = region.parent_and_name() else return
+  _ = io.open_to_write("{@waiting_folder(parent)}/{name}", durable: false)
+}
+
+// Removes the marks of the children that are waiting, and returns their names. Read their pages
+// after this, so that a version that comes in between leaves a new mark.
+pub fn Turn.take_waiting(self) -> List<Name> {
+  folder = @site.waiting_folder(@page.region)
+  names =
+    io.list_names(folder).filter_map(name => Name.of(name)).filter(name => @page.rows.has(name))
+  for name in names { io.remove("{folder}/{name}", durable: false) }
+  names
 }
 
 fn read_page(file: Path, region: Region) -> Page {
@@ -93,6 +113,8 @@ fn Site.latest_file(self, region: Region) -> Path { "{@folder_of(region)}/page.j
 fn Site.version_file(self, region: Region, version: Version) -> Path {
   "{@folder_of(region)}/version-{version}.json"
 }
+
+fn Site.waiting_folder(self, region: Region) -> Path { "{@folder_of(region)}/waiting" }
 
 fn Site.folder_of(self, region: Region) -> Path { folder_below(@tree(), region) }
 
