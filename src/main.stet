@@ -3,8 +3,8 @@ import cli
 import io
 import system
 import ./changes { Change }
-import ./climbs
 import ./failures { Damaged, Refused }
+import ./journal
 import ./maps
 import ./pages { Page }
 import ./regions { Name, Region, name_rule, nation }
@@ -16,6 +16,7 @@ import ./views
 type Command =
   | init(site: cli.File, map: cli.FileOrDash, Init)  // start an election from a CSV of places
   | import_reports(site: cli.File, reports: cli.FileOrDash)  // carry a CSV of reports to the top
+  | recover(site: cli.File)  // finish the changes of importers that died
   | show(site: cli.File, region: Text?, Show)  // print the nation's table, or STATE/TOWN/PLACE's
 
 data Init {
@@ -53,6 +54,7 @@ fn run(command: Command) -> u8 {
   match command {
     :init(site, map, options) => init(site.path(), map, options)
     :import_reports(site, reports) => import_reports(Site.open(site.path()), reports)
+    :recover(site) => recover(Site.open(site.path()))
     :show(site, region, options) => show(Site.open(site.path()), region, options)
   }
 }
@@ -84,9 +86,50 @@ fn candidate_names(words: [Text]) -> List<Name> {
 
 fn import_reports(site: Site, reports: cli.FileOrDash) -> u8 {
   batch = changes.read(site, read_input(reports.path()))
-  outcomes = climbs.carry(site, batch)
+
+  // Trouble with someone else's change is reported, but it doesn't stop or fail this one.
+  _ = finish_abandoned(site, wait: 0s)
+  outcomes = journal.record(site, batch).finish()
   Console.print(summary(outcomes))
   report_conflicts(batch, outcomes)
+}
+
+// The first pass doesn't wait, so that a dead importer's change isn't held up behind a slow one's.
+fn recover(site: Site) -> u8 {
+  first_code = finish_abandoned(site, wait: 0s)
+  if first_code == exit_broken { return first_code }
+  worse(first_code, finish_abandoned(site, wait: forever))
+}
+
+// Waits up to `wait` for each importer that's still alive, and returns the exit code.
+fn finish_abandoned(site: Site, wait: Duration) -> u8 {
+  var exit_code: u8 = 0
+  for slot in journal.unfinished_slots(site) {
+    code = finish_slot(site, slot, wait) catch failure {
+      reason = match failure {
+        Damaged(e) => e.message
+        io.Error(e) => e.unquoted()
+      }
+
+      report(exit_broken, "can't finish the change in journal/{slot}: {reason}")
+    }
+
+    exit_code = worse(exit_code, code)
+  }
+
+  exit_code
+}
+
+fn finish_slot(site: Site, slot: Str, wait: Duration) -> u8 {
+  entry = journal.adopt(site, slot, wait) else return 0
+  outcomes = entry.finish()
+  Log.line("totals: finished an abandoned change: {system.unquoted_line(summary(outcomes))}")
+  report_conflicts(entry.changes, outcomes)
+}
+
+// Unfinished work matters more than a conflict.
+fn worse(a: u8, b: u8) -> u8 {
+  if a == 0 or b == exit_broken { b } else { a }
 }
 
 fn summary(outcomes: [Outcome]) -> Text {

@@ -1,0 +1,77 @@
+// Lets anyone finish the change of an importer that died.
+//
+// SITE/journal has a numbered folder, or slot, for each importer that runs at once. An importer
+// locks a slot and saves its changes there before it applies any, and removes them once they're in
+// the nation's page. So changes in a slot that nobody has locked were abandoned. Slots are reused
+// and never removed, so nobody can lock one that's about to vanish.
+import io
+import json { Json }
+import ./changes { Change }
+import ./climbs
+import ./failures { Damaged }
+import ./reports { Outcome }
+import ./sites { Site }
+
+data Saved { changes: List<Change> }
+
+Saved is Json { is_saved = true }
+
+// Changes that are durable in a slot that this process has locked.
+pub unique type Entry { pub readonly changes: List<Change>, site: Site, slot: Text, lock: io.Lock }
+
+pub fn record(site: Site, changes: [Change]) -> Entry {
+  claim if succeeds { io.save returned _ and result.changes == changes }
+
+  // Its sync also keeps the tree's own name, which an init that was killed may not have synced.
+  io.make_folders(journal_folder(site))
+
+  var number = 0
+  loop {
+    slot = "{number}"
+    number += 1
+    io.make_folders(slot_folder(site, slot), durable: false)
+    lock = try_lock(site, slot, wait: 0s) else continue
+    if io.exists(entry_file(site, slot)) { continue }
+
+    io.sync(journal_folder(site))
+    io.save(entry_file(site, slot), json.encode(Saved { changes }))
+    return Entry { changes, site, slot, lock }
+  }
+}
+
+// Returns the slots that hold changes, whether their importers are dead or alive.
+pub fn unfinished_slots(site: Site) -> List<Text> {
+  slots = io.list_names(journal_folder(site)) catch io.Error { reason: :missing, .. } { return [] }
+  slots.filter(slot => io.exists(entry_file(site, slot)))
+}
+
+// Returns none if the slot's changes have been finished, or it's still locked after `wait`.
+pub fn adopt(site: Site, slot: Str, wait: Duration) -> Entry? {
+  lock = try try_lock(site, slot, wait)
+  bytes = io.read(entry_file(site, slot)) catch io.Error { reason: :missing, .. } { return none }
+  saved = json.decode_saved<Saved>(bytes) catch e {
+    fail Damaged { message: "its entry in the journal is damaged: {e}" }
+  }
+
+  // Its importer may have died before this sync. A power cut could then take the entry away after
+  // part of it has been applied.
+  io.sync(slot_folder(site, slot))
+  Entry { changes: saved.changes, site, slot, lock }
+}
+
+// If this fails, the entry stays for the next importer.
+pub fn Entry.finish(self) -> List<Outcome> {
+  claim before io.remove(_, _) { climbs.carry(changes: @changes) returned _ }
+
+  outcomes = climbs.carry(@site, @changes)
+  io.remove(entry_file(@site, @slot))
+  outcomes
+}
+
+fn try_lock(site: Site, slot: Str, wait: Duration) -> io.Lock? {
+  io.lock("{slot_folder(site, slot)}/", wait) catch io.Error { reason: :busy, .. } { none }
+}
+
+fn journal_folder(site: Site) -> Path { "{site.folder}/journal" }
+fn slot_folder(site: Site, slot: Str) -> Path { "{journal_folder(site)}/{slot}" }
+fn entry_file(site: Site, slot: Str) -> Path { "{slot_folder(site, slot)}/changes.json" }

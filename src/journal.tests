@@ -1,0 +1,72 @@
+// Importers that die.
+import server/scenarios { CommandResult, power_loss, read_file, run_command, write_file }
+import ./helpers { import_lines, with_election }
+
+const two_reports: [Str] = ["Ohio,Dayton,North,1,final,7,2", "Utah,Provo,West,1,final,1,3"]
+
+fn abandon(slot: Str, contents: Str) { write_file("site/journal/{slot}/changes.json", contents) }
+
+const utah_entry = `{"changes":[{"place":{"names":["Utah","Provo","West"]},`
+  + `"report":{"revision":1,"status":"final","votes":[1,3]}}]}`
+
+test "the next importer finishes an abandoned change, once" with scenarios {
+  with_election(() => {
+    abandon("0", utah_entry)
+    expect import_lines(["Ohio,Dayton,North,1,final,7,2"]) == CommandResult {
+      stdout: "1 applied, 0 repeated, 0 outdated, 0 conflicting\n",
+      stderr: "totals: finished an abandoned change: 1 applied, 0 repeated, 0 outdated, 0 conflicting\n",
+    }
+
+    expect run_command("recover site") == CommandResult {}
+    expect run_command("show site").stdout.contains("Ada leads by 3, with 250 outstanding")
+  })
+}
+
+test "a damaged entry is kept and reported, and holds nobody up" with scenarios {
+  with_election(() => {
+    abandon("0", "\{")
+    abandon("1", utah_entry)
+    expect run_command("recover site").exit_code == 3
+    imported = import_lines(["Ohio,Dayton,North,1,final,7,2"])
+    expect imported.exit_code == 0
+    expect imported.stderr.starts_with("totals: can't finish the change in journal/0: ")
+    expect read_file("site/journal/0/changes.json") == "\{"
+    expect run_command("show site").stdout.contains("Ada leads by 3, with 250 outstanding")
+  })
+}
+
+// The versions in the headings show that nothing was applied twice.
+fn summaries() -> List<Text> {
+  ["", "Ohio/Dayton/North", "Utah/Provo/West"].map(region => {
+    lines = run_command("show site {region}").stdout.lines().map(line => Text(line))
+    "{lines[0]}. {lines[lines.size - 1]}"
+  })
+}
+
+const after_two_reports: List<Text> = [
+  "Nation, version 1. Ada leads by 3, with 250 outstanding. The lead could still change.",
+  "Ohio/Dayton/North, version 1: revision 1, final. Ada leads by 5, with 0 outstanding. The lead is secure.",
+  "Utah/Provo/West, version 1: revision 1, final. Bo leads by 2, with 0 outstanding. The lead is secure.",
+]
+
+test "whatever fails, recovery applies all of an import once, or none of it" with scenarios {
+  set_time_limit(5m)
+  with_election(() => {
+    untouched = summaries()
+    imported = simulate(() => import_lines(two_reports))
+    if imported.exit_code == 0 {
+      power_loss()
+      expect summaries() == after_two_reports
+    }
+
+    // Once a place has shown its report, the import can no longer be dropped.
+    has_begun = summaries() != untouched
+    expect run_command("recover site").exit_code == 0
+    power_loss()
+    expect summaries() == after_two_reports or (not has_begun and summaries() == untouched)
+
+    expect import_lines(two_reports).exit_code == 0
+    power_loss()
+    expect summaries() == after_two_reports
+  })
+}
