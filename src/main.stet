@@ -6,7 +6,7 @@ import ./changes { Change }
 import ./failures { Damaged, Refused }
 import ./journal
 import ./maps
-import ./pages { Page }
+import ./pages { Page, Version }
 import ./regions { Name, Region, name_rule, nation }
 import ./reports { Outcome }
 import ./sites { Site }
@@ -24,8 +24,12 @@ data Init {
 }
 
 data Show {
-  json: Bool,  // print each page as a line of JSON
+  version: Version?,  // print this version, and not the latest
+  depth: Depth = 0,   // also print the pages that it names, this many levels down
+  json: Bool,         // print each page as a line of JSON
 }
+
+type Depth = Int where it >= 0
 
 Command is cli.Cli { import_reports as "import" }
 Init is cli.Cli { candidates as "-c --candidate NAME" }
@@ -149,11 +153,26 @@ fn report_conflicts(batch: [Change], outcomes: [Outcome]) -> u8 {
 }
 
 fn show(site: Site, region: Text?, options: Show) -> u8 {
-  page = if region is some(path) { page_at(site, path) } else { site.latest(nation()) }
-  io.with_stdout(
-    add => add(if options.json { views.json_line(page) } else { views.table_text(page) })
-  )
+  latest = if region is some(path) { page_at(site, path) } else { site.latest(nation()) }
+  top = site.version_of(latest, options.version else latest.version)
+    else fail Refused { message: "{latest.region.title()} is only at version {latest.version}" }
+
+  io.with_stdout(add => each_named_page(site, top, options.depth, page => {
+    if options.json { return add(views.json_line(page)) }
+    if page.region != top.region { add("\n") }
+    add(views.table_text(page))
+  }))
+
   0
+}
+
+// Following the named versions gives one consistent picture, however many importers are at work.
+fn each_named_page(site: Site, page: Page, depth: Depth, visit: fn(Page) fails io.Error) {
+  visit(page)
+  if depth == 0 { return }
+  for name, row in page.rows {
+    each_named_page(site, site.named_page(page.region.child(name), row), depth - 1, visit)
+  }
 }
 
 fn page_at(site: Site, path: Str) -> Page {

@@ -150,3 +150,27 @@ test "one bad line refuses the whole file" with scenarios {
     expect run_command("show site Utah/Provo/West").stdout.contains("version 0")
   })
 }
+
+test "an old page still leads to the versions that it named" with scenarios {
+  with_election(() => {
+    expect import_lines(["Utah,Provo,West,1,partial,7,2"]).exit_code == 0
+    then = run_command("show site --depth 3")
+    expect import_lines(["Utah,Provo,West,2,final,8,30", "Ohio,Akron,East,1,final,1,0"]).exit_code
+      == 0
+    expect run_command("show site --depth 3 --version 1") == then
+    expect run_command("show site Utah/Provo --depth 1 --version 1").stdout == """
+      Utah/Provo, version 1
+             Version  Ada  Bo  Outstanding  Electorate
+      West         1    7   2          141         150
+      Total             7   2          141         150
+      Ada leads by 5, with 141 outstanding. The lead could still change.
+
+      Utah/Provo/West, version 1: revision 1, partial
+             Version  Ada  Bo  Outstanding  Electorate
+      Total             7   2          141         150
+      Ada leads by 5, with 141 outstanding. The lead could still change.
+
+      """
+    expect run_command("show site --version 3") == refusal("Nation is only at version 2")
+  })
+}

@@ -50,6 +50,37 @@ pub fn Site.find(self, region: Region) -> Page? {
 // This needs no lock, since a page is replaced whole.
 pub fn Site.latest(self, region: Region) -> Page { read_page(@latest_file(region), region) }
 
+// Returns that version of the region whose latest page is `latest`, or none if it's still to come.
+pub fn Site.version_of(self, latest: Page, version: Version) -> Page? {
+  claim if succeeds and result is some(page) {
+    page.region == latest.region and page.version == version
+  }
+
+  if version > latest.version { return none }
+  if version == latest.version { return latest }
+  page = read_page(@version_file(latest.region, version), latest.region)
+  if page.version != version {
+    fail Damaged {
+      message: "version {page.version} of {page.region.title()} is filed as {version}",
+    }
+  }
+
+  page
+}
+
+// Returns the child's page that a parent's row came from, however far the child has moved on.
+pub fn Site.named_page(self, child: Region, row: Row) -> Page {
+  claim if succeeds { result.version == row.version and result.total == row.tally }
+
+  if @version_of(@latest(child), row.version) is some(page) and page.total == row.tally {
+    return page
+  }
+
+  fail Damaged {
+    message: "{child.title()} has no version {row.version} that matches its parent's row",
+  }
+}
+
 // Returns the region's latest total. A parent may only name a version that a power cut can't take
 // back, and this one's writer may not have synced it yet, or may have been killed first.
 pub fn Site.durable_row(self, region: Region) -> Row {
