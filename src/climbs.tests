@@ -3,7 +3,7 @@ import io
 import sim
 import tasks
 import server/scenarios { main_host, run_command, wait }
-import ./helpers { import_lines, with_election }
+import ./helpers { expect_settled, import_lines, with_election }
 
 // Holds a region's lock for a second, as a slow importer would.
 fn hold_lock(folder: Path) {
@@ -56,5 +56,6 @@ test "however two importers overlap, the nation gets the newest of both" with sc
     expect first_result.exit_code == 0
     expect (second_result else import_lines([second])).exit_code == 0
     expect run_command("show site").stdout.contains(verdict)
+    expect_settled()
   })
 }

@@ -28,6 +28,11 @@ pub fn refusal(message: Str) -> CommandResult {
   CommandResult { exit_code: 1, stderr: "totals: {message}\n" }
 }
 
+// Every page adds up, and no change is still on its way.
+pub fn expect_settled() {
+  expect run_command("audit site").stdout.ends_with("with 0 climbing and 0 unfinished imports\n")
+}
+
 pub const header = "state,town,place,revision,status,Ada,Bo"
 
 pub fn import_lines(lines: [Str]) -> CommandResult {

@@ -1,6 +1,6 @@
 // Importers that die.
 import server/scenarios { CommandResult, power_loss, read_file, run_command, write_file }
-import ./helpers { import_lines, with_election }
+import ./helpers { expect_settled, import_lines, with_election }
 
 const two_reports: [Str] = ["Ohio,Dayton,North,1,final,7,2", "Utah,Provo,West,1,final,1,3"]
 
@@ -59,6 +59,8 @@ test "whatever fails, recovery applies all of an import once, or none of it" wit
       expect summaries() == after_two_reports
     }
 
+    expect run_command("audit site").exit_code == 0
+
     // Once a place has shown its report, the import can no longer be dropped.
     has_begun = summaries() != untouched
     expect run_command("recover site").exit_code == 0
@@ -68,5 +70,6 @@ test "whatever fails, recovery applies all of an import once, or none of it" wit
     expect import_lines(two_reports).exit_code == 0
     power_loss()
     expect summaries() == after_two_reports
+    expect_settled()
   })
 }

@@ -2,6 +2,7 @@
 import cli
 import io
 import system
+import ./audits
 import ./changes { Change }
 import ./failures { Damaged, Refused }
 import ./journal
@@ -18,6 +19,7 @@ type Command =
   | import_reports(site: cli.File, reports: cli.FileOrDash)  // carry a CSV of reports to the top
   | recover(site: cli.File)  // finish the changes of importers that died
   | show(site: cli.File, region: Text?, Show)  // print the nation's table, or STATE/TOWN/PLACE's
+  | audit(site: cli.File)  // check every version of every page
 
 data Init {
   candidates: List<Text>,  // give this once for each candidate
@@ -60,6 +62,7 @@ fn run(command: Command) -> u8 {
     :import_reports(site, reports) => import_reports(Site.open(site.path()), reports)
     :recover(site) => recover(Site.open(site.path()))
     :show(site, region, options) => show(Site.open(site.path()), region, options)
+    :audit(site) => audit(Site.open(site.path()))
   }
 }
 
@@ -178,6 +181,15 @@ fn each_named_page(site: Site, page: Page, depth: Depth, visit: fn(Page) fails i
 fn page_at(site: Site, path: Str) -> Page {
   if Region.parse(path) is some(region) and site.find(region) is some(page) { return page }
   fail Refused { message: "{path} isn't on the map" }
+}
+
+fn audit(site: Site) -> u8 {
+  counts = audits.audit(site)
+  unfinished =
+    journal.unfinished_slots(site).size.with_noun("unfinished import", "unfinished imports")
+  checked = "{counts.regions} regions and {counts.versions} versions"
+  Console.print("{checked} add up, with {counts.climbing} climbing and {unfinished}")
+  0
 }
 
 // Reads standard input if there's no file.

@@ -1,0 +1,66 @@
+// Checks every version of every page against the rules, from the files alone. It takes no locks.
+import ./failures { Damaged }
+import ./pages { Page }
+import ./regions { Name, Region, nation }
+import ./sites { Site }
+import ./tallies { Tally }
+
+// A region is `climbing` if its parent's latest page doesn't name its latest version yet.
+pub data Audit { regions: Int = 0, versions: Int = 0, climbing: Int = 0 }
+
+// Fails at the first fault that it finds.
+pub fn audit(site: Site) -> Audit {
+  var counts = Audit {}
+  _ = audit_region(site, nation(), edit counts)
+  counts
+}
+
+// Returns the total of each of the region's versions, in order.
+fn audit_region(site: Site, region: Region, edit counts: Audit) -> List<Tally> {
+  // The parent is read before its children, so importers can only make them newer than it names.
+  latest = site.latest(region)
+  var child_totals = Map<Name, List<Tally>>()
+  for name, row in latest.rows {
+    totals = audit_region(site, region.child(name), edit counts)
+    if totals.size - 1 > row.version { counts.climbing += 1 }
+    child_totals[name] = totals
+  }
+
+  var totals = List<Tally>(), previous: Page? = none
+  for version in 0..=latest.version {
+    page = site.version_of(latest, version) else panic("it isn't past the latest")
+    check_rows(page, child_totals)
+    if previous is some(earlier) { check_order(earlier, page) }
+    totals.push(page.total)
+    previous = page
+  }
+
+  counts.regions += 1
+  counts.versions += totals.size
+  totals
+}
+
+// Reading a page has already checked that its rows add up to its total.
+fn check_rows(page: Page, child_totals: Map<Name, List<Tally>>) {
+  if page.rows.size != child_totals.size { fail fault(page, "doesn't have a row for each child") }
+  for name, row in page.rows {
+    if child_totals.get(name)?.get(row.version) != row.tally {
+      fail fault(page, "doesn't match version {row.version} of {name}")
+    }
+  }
+}
+
+fn check_order(earlier: Page, page: Page) {
+  if earlier.report is some(held)
+      and not (page.report is some(report) and report.revision > held.revision) {
+    fail fault(page, "has no higher revision than the version before it")
+  }
+
+  for name, row in page.rows {
+    if row.version < earlier.rows[name].version { fail fault(page, "went back to an older {name}") }
+  }
+}
+
+fn fault(page: Page, reason: Str) -> Damaged {
+  Damaged { message: "version {page.version} of {page.region.title()} {reason}" }
+}

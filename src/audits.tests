@@ -1,0 +1,70 @@
+import server/scenarios { CommandResult, read_file, remove_file, run_command, write_file }
+import ./helpers { import_lines, with_election }
+
+const provo = "site/nation/regions/Utah/regions/Provo"
+
+fn with_corrected_report(scene: fn()) {
+  with_election(() => {
+    expect import_lines(["Utah,Provo,West,1,final,7,2"]).exit_code == 0
+    expect import_lines(["Utah,Provo,West,2,final,2,7"]).exit_code == 0
+    scene()
+  })
+}
+
+fn contents(file: Str) -> Text { read_file(file) else panic("{file} was published") }
+
+fn expect_fault(message: Str) {
+  expect run_command("audit site") == CommandResult { exit_code: 3, stderr: "totals: {message}\n" }
+}
+
+test "a sound site passes" with scenarios {
+  with_corrected_report(() => {
+    expect run_command("audit site") == CommandResult {
+      stdout: "10 regions and 18 versions add up, with 0 climbing and 0 unfinished imports\n",
+    }
+  })
+}
+
+test "a page that adds up, but not to what it names, is found" with scenarios {
+  with_corrected_report(() => {
+    write_file(
+      "{provo}/version-1.json",
+      contents("{provo}/version-1.json").replace("[7,2]", "[8,1]"),
+    )
+    expect_fault("version 1 of Utah/Provo doesn't match version 1 of West")
+
+    shown = run_command("show site --version 1 --depth 2")
+    expect shown.exit_code == 3
+    expect shown.stderr == "totals: Utah/Provo has no version 1 that matches its parent's row\n"
+  })
+}
+
+test "a revision that went back is found" with scenarios {
+  with_corrected_report(() => {
+    file = "{provo}/regions/West/page.json"
+    write_file(file, contents(file).replace(`"revision":2`, `"revision":0`))
+    expect_fault("version 2 of Utah/Provo/West has no higher revision than the version before it")
+  })
+}
+
+test "a row that went back is found" with scenarios {
+  with_corrected_report(() => {
+    first = contents("{provo}/version-0.json")
+    write_file(
+      "{provo}/page.json",
+      first.replace(`"version":0,"candidates"`, `"version":2,"candidates"`),
+    )
+    expect_fault("version 2 of Utah/Provo went back to an older West")
+  })
+}
+
+test "a lost or misplaced version is found" with scenarios {
+  with_corrected_report(() => {
+    write_file("{provo}/version-1.json", contents("{provo}/version-0.json"))
+    expect_fault("version 0 of Utah/Provo is filed as 1")
+    write_file("{provo}/version-1.json", contents("site/nation/version-1.json"))
+    expect_fault("a page of Nation is filed under Utah/Provo")
+    remove_file("{provo}/version-1.json")
+    expect_fault("{provo}/version-1.json: no such file or folder")
+  })
+}
