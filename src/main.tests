@@ -1,5 +1,7 @@
 // These tests run the real main on a simulated machine.
-import server/scenarios { CommandResult, check_concurrent, read_file, run_command, write_file }
+import server/scenarios {
+  CommandResult, check_concurrent, power_loss, read_file, run_command, write_file,
+}
 import ./helpers { header, import_lines, init_command, refusal, with_election, with_map }
 
 test "init gives each region a page, and never starts over" with scenarios {
@@ -39,6 +41,17 @@ test "init refuses bad candidates" with scenarios {
 
 test "of two inits at once, one wins" with scenarios {
   with_map(() => check_concurrent(init_command, "init site map.csv -c Cy", busy: ["another init"]))
+}
+
+test "whatever fails, init leaves the whole election or none" with scenarios {
+  set_time_limit(2m)
+  with_map(() => {
+    started = simulate(() => run_command(init_command))
+    if started.exit_code == 0 { power_loss() } else { _ = run_command(init_command) }
+    expect import_lines(["Utah,Provo,West,1,final,7,2"]).exit_code == 0
+    power_loss()
+    expect run_command("audit site").stdout.starts_with("10 regions and 14 versions add up")
+  })
 }
 
 test "show prints any region's table" with scenarios {

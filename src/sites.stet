@@ -20,7 +20,10 @@ pub fn create(top: Path, first_pages: [Page]) {
     fail Refused { message: "another init is at work on the site" }
   }
 
-  if io.exists(site.tree()) { fail Refused { message: "the site already has an election" } }
+  if io.exists(site.tree()) {
+    io.sync(top)  // The init that made it may have died before this.
+    fail Refused { message: "the site already has an election" }
+  }
 
   draft: Path = "{top}/.nation-draft"
   io.remove_tree(draft)
