@@ -1,5 +1,6 @@
 // Importers that die.
-import server/scenarios { CommandResult, power_loss, read_file, run_command, write_file }
+import sim
+import server/scenarios { CommandResult, kill, power_loss, read_file, run_command, write_file }
 import ./helpers { expect_settled, import_lines, with_election }
 
 const two_reports: [Str] = ["Ohio,Dayton,North,1,final,7,2", "Utah,Provo,West,1,final,1,3"]
@@ -71,5 +72,63 @@ test "whatever fails, recovery applies all of an import once, or none of it" wit
     power_loss()
     expect summaries() == after_two_reports
     expect_settled()
+  })
+}
+
+// A killed importer can leave a page that's visible but not yet synced, for the next to build on.
+test "what's built on a killed importer's work survives a power cut" with scenarios {
+  set_time_limit(2m)
+  with_election(() => {
+    operation = each(1..=200)
+    (_, killed) =
+      sim.pause_at_file_operation(operation, 1s, () => import_lines(two_reports[..1]), _ => kill())
+    if operation == 200 { expect killed is none }  // So no operation was left out.
+
+    expect import_lines(two_reports).exit_code == 0
+    power_loss()
+    expect run_command("audit site").exit_code == 0
+    expect run_command("show site").stdout.contains("Ada leads by 3, with 250 outstanding")
+    expect run_command("show site Ohio/Dayton/North").stdout.contains("version 1: revision 1")
+  })
+}
+
+test "a power cut during recovery doesn't leave half of a change" with scenarios {
+  set_time_limit(2m)
+  with_election(() => {
+    // The importer is killed as soon as its entry can be seen, which is before that's synced.
+    var operation = 0
+    while read_file("site/journal/0/changes.json") is none {
+      operation += 1
+      _ = sim.pause_at_file_operation(operation, 1s, () => import_lines(two_reports), _ => kill())
+    }
+
+    _ = sim.pause_at_file_operation(
+      each(1..=100) * 3,
+      1s,
+      () => run_command("recover site"),
+      _ => power_loss(),
+    )
+    expect run_command("recover site").exit_code == 0
+    expect_settled()
+    expect summaries() == after_two_reports or summaries().all(line => line.contains("version 0"))
+  })
+}
+
+test "recover waits for an importer that's alive, and leaves its change to it" with scenarios {
+  with_election(() => {
+    (imported, recovered) = sim.pause_at_file_operation(
+      100,
+      1s,
+      () => import_lines(two_reports),
+      _ => {
+        expect read_file("site/journal/0/changes.json") is not none
+        result = run_command("recover site")
+        expect summaries() == after_two_reports
+        result
+      },
+    )
+
+    expect imported.stdout == "2 applied, 0 repeated, 0 outdated, 0 conflicting\n"
+    expect recovered == CommandResult {}
   })
 }
