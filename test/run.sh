@@ -24,5 +24,29 @@ expect_text out '2 polling places'
 expect_exit 1 "$PROGRAM" init site map.csv -c Ada -c Bo
 expect_exit 2 "$PROGRAM" init
 
+printf 'state,town,place,revision,status,Ada,Bo\nOhio,Dayton,North,1,final,80,10\n' > reports.csv
+expect_exit 0 "$PROGRAM" import site - < reports.csv
+expect_text out '1 applied'
+expect_exit 0 "$PROGRAM" show --depth 1 site
+expect_text out 'Ada leads by 70, with 50 outstanding. The lead is secure.'
+sed 's/80,10/10,80/' reports.csv > conflict.csv
+expect_exit 4 "$PROGRAM" import site conflict.csv
+expect_exit 1 "$PROGRAM" import site missing.csv
+expect_text err 'no such file or folder'
+
+# A reader isn't held up by the lock that importers take.
+expect_exit 0 flock site/nation timeout 60 "$PROGRAM" show site
+
+# One town with 5,000 places, all in one import.
+{ echo state,town,place,electorate; seq -f 'A,B,%g,10' 5000; } > wide.csv
+{ echo state,town,place,revision,status,Ada,Bo; seq -f 'A,B,%g,1,final,5,4' 5000; } > votes.csv
+expect_exit 0 "$PROGRAM" init wide wide.csv -c Ada -c Bo
+expect_exit 0 "$PROGRAM" import wide votes.csv
+expect_exit 0 "$PROGRAM" show wide
+expect_text out 'Ada leads by 5,000, with 0 outstanding.'
+
+echo '{' > site/nation/page.json
+expect_exit 3 "$PROGRAM" audit site
+
 expect_exit 0 "$PROGRAM" --help
 expect_text out usage

@@ -1,0 +1,122 @@
+#!/usr/bin/env python3
+"""Runs many real importers at once and kills some, while readers check every page that they get."""
+import json
+import os
+import random
+import subprocess
+import threading
+from concurrent.futures import ThreadPoolExecutor
+
+PROGRAM = os.environ["PROGRAM"]
+ELECTORATE = 1000
+PLACES = [(f"S{s}", f"T{t}", f"P{p}") for s in range(5) for t in range(5) for p in range(8)]
+rng = random.Random(1)
+
+
+def run(*args, text=None):
+    done = subprocess.run([PROGRAM, *args], input=text, capture_output=True, text=True, timeout=120)
+    assert done.returncode == 0, (args, done.returncode, done.stderr)
+    return done.stdout
+
+
+def make_report(place, revision):
+    status = rng.choice(["partial", "final", "final", "withdrawn"])
+    votes = [0, 0] if status == "withdrawn" else [rng.randrange(700), rng.randrange(300)]
+    return place, {"revision": revision, "status": status, "votes": votes}
+
+
+def read_tree():
+    """Returns the pages that the nation's latest one names, once it has checked that they add up."""
+    pages = [json.loads(line) for line in run("show", "site", "--depth", "3", "--json").splitlines()]
+    tree = {tuple(page["region"]["names"]): page for page in pages}
+    for region, page in tree.items():
+        total = page["total"]
+        if page["rows"]:
+            children = [tree[region + (name,)] for name in page["rows"]]
+            assert [c["version"] for c in children] == [r["version"] for r in page["rows"].values()]
+            assert total["votes"] == [sum(c["total"]["votes"][i] for c in children) for i in (0, 1)]
+            assert total["outstanding"] == sum(c["total"]["outstanding"] for c in children)
+        else:
+            report = page.get("report") or {"status": "partial", "votes": [0, 0]}
+            uncounted = 0 if report["status"] == "final" else ELECTORATE - sum(report["votes"])
+            assert (total["votes"], total["outstanding"]) == (report["votes"], uncounted)
+
+        is_secure = abs(total["votes"][0] - total["votes"][1]) > total["outstanding"]
+        assert bool(page["lead"] and page["lead"]["is_secure"]) == is_secure
+
+    return tree
+
+
+def revision_at(tree, place):
+    return (tree[place].get("report") or {"revision": 0})["revision"]
+
+
+def keep_reading(stop):
+    earlier = read_tree()
+    while not stop.is_set():
+        tree = read_tree()
+        assert all(revision_at(tree, place) >= revision_at(earlier, place) for place in PLACES)
+        earlier = tree
+
+
+def import_batch(number, batch, kill_after):
+    """Returns whether the importer lived to the end."""
+    with open(f"{number}.csv", "w") as file:
+        print("state,town,place,revision,status,Ada,Bo", file=file)
+        for place, report in batch:
+            print(*place, report["revision"], report["status"], *report["votes"], sep=",", file=file)
+
+    command = [PROGRAM, "import", "site", f"{number}.csv"]
+    importer = subprocess.Popen(command, stdout=subprocess.DEVNULL, stderr=subprocess.PIPE)
+    try:
+        importer.wait(kill_after)
+    except subprocess.TimeoutExpired:
+        importer.kill()
+
+    _, errors = importer.communicate()
+    assert importer.returncode in (0, -9), errors
+    return importer.returncode == 0
+
+
+def has_arrived(tree, batch):
+    return all(revision_at(tree, place) >= report["revision"] for place, report in batch)
+
+
+lines = "".join(f"{','.join(place)},{ELECTORATE}\n" for place in PLACES)
+run("init", "site", "-", "-c", "Ada", "-c", "Bo", text="state,town,place,electorate\n" + lines)
+
+reports = [make_report(place, revision) for place in PLACES for revision in (1, 2, 3)]
+newest = dict(reports)
+sent = reports + rng.sample(reports, 200)
+rng.shuffle(sent)
+batches = [sent[at:at + 5] for at in range(0, len(sent), 5)]
+deadlines = [rng.choice([None, rng.uniform(0, 0.05)]) for _ in batches]
+
+stop = threading.Event()
+with ThreadPoolExecutor(2) as readers, ThreadPoolExecutor(12) as importers:
+    readings = [readers.submit(keep_reading, stop) for _ in range(2)]
+    try:
+        survived = list(importers.map(import_batch, range(len(batches)), batches, deadlines))
+    finally:
+        stop.set()
+    for reading in readings:
+        reading.result()
+
+tree = read_tree()
+assert all(has_arrived(tree, batch) for batch, lived in zip(batches, survived) if lived)
+
+# A killed importer's batch is there in full if any report that only it had is.
+run("recover", "site")
+assert run("audit", "site").endswith("with 0 climbing and 0 unfinished imports\n")
+tree = read_tree()
+for batch in batches:
+    if any(sent.count(each) == 1 and tree[each[0]].get("report") == each[1] for each in batch):
+        assert has_arrived(tree, batch)
+
+# Those that were killed are sent again, and no revision makes a second version.
+for number, batch in enumerate(batches):
+    assert survived[number] or import_batch(number, batch, None)
+
+tree = read_tree()
+assert all(tree[place]["report"] == newest[place] and tree[place]["version"] <= 3 for place in PLACES)
+print(f"{survived.count(False)} of {len(batches)} importers were killed;", run("audit", "site"), end="")
