@@ -4,7 +4,7 @@
 // repeat, since a page only ever takes what's newer than it has.
 import ./changes { Change }
 import ./failures { Damaged }
-import ./pages { Row }
+import ./pages { Page, Row }
 import ./regions { Name, Region, nation }
 import ./reports { Outcome, Report }
 import ./sites { Site }
@@ -48,6 +48,15 @@ fn deliver(site: Site, place: Region, report: Report) -> Outcome {
 
 // Brings these children up to date in their parent's page, along with any others that are waiting.
 fn absorb(site: Site, parent: Region, children: Set<Name>) {
+  // Each row is what was read from the child that it's filed under.
+  claim before Page.with_rows(_, arrivals) {
+    every name, row in arrivals {
+      any Site.durable_row(_, child) returned found {
+        child.names == parent.names + [name] and found == row
+      }
+    }
+  }
+
   turn = site.take_turn(parent)
   var arrivals = Map<Name, Row>()
   for name in children.union(Set.of(turn.take_waiting())) {

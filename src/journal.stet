@@ -61,12 +61,14 @@ pub fn adopt(site: Site, slot: Str, wait: Duration) -> Entry? {
 
 // If this fails, the entry stays for the next importer.
 pub fn Entry.finish(self) -> List<Outcome> {
-  claim before io.remove(_, _) { climbs.carry(changes: @changes) returned _ }
+  claim before Entry.discard(_) { climbs.carry(changes: @changes) returned _ }
 
   outcomes = climbs.carry(@site, @changes)
-  io.remove(entry_file(@site, @slot))
+  @discard()
   outcomes
 }
+
+fn Entry.discard(self) { io.remove(entry_file(@site, @slot)) }
 
 fn try_lock(site: Site, slot: Str, wait: Duration) -> io.Lock? {
   io.lock("{slot_folder(site, slot)}/", wait) catch io.Error { reason: :busy, .. } { none }

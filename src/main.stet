@@ -13,6 +13,22 @@ import ./reports { Outcome }
 import ./sites { Site }
 import ./views
 
+// Only these functions change files, and a page is only published for a change in the journal.
+claim never uses files except [
+  files.read,
+  sites.create,
+  Site.take_turn,
+  Site.make_durable,
+  sites.Turn.publish,
+  sites.Turn.take_waiting,
+  journal.record,
+  journal.adopt,
+  journal.Entry.discard,
+]
+
+claim never uses sites.Turn.publish except [journal.Entry.finish]
+claim never uses journal.Entry.discard except [journal.Entry.finish]
+
 // Carries polling results up a tree of regional pages whose parts always add up.
 type Command =
   | init(site: cli.File, map: cli.FileOrDash, Init)  // start an election from a CSV of places

@@ -83,6 +83,7 @@ pub fn Page.with_report(self, report: Report) -> Page? {
 // has. A row is replaced and never added to, so it does no harm for one to arrive twice.
 pub fn Page.with_rows(self, arrivals: Map<Name, Row>) -> Page? {
   require not @region.is_place()
+  claim if every name, row in arrivals { fits(row, @rows.get(name)) } { succeeds }
   claim if succeeds {
     match result {
       some(next) => follows(self, next)
@@ -95,6 +96,13 @@ pub fn Page.with_rows(self, arrivals: Map<Name, Row>) -> Page? {
 
   var rows = copy @rows, has_news = false
   for name, row in arrivals {
+    invariant rows.values().sum(each => each.tally.electorate) == @total.electorate
+    invariant every child, each in rows {
+      @rows.get(child) is some(was)
+        and each.tally.electorate == was.tally.electorate
+        and (each == was or arrivals.get(child) == each)
+    }
+
     invariant every child, was in @rows {
       rows.get(child) == if _rest.has(child) { was } else { newer(was, arrivals.get(child)) }
     }
@@ -110,6 +118,12 @@ pub fn Page.with_rows(self, arrivals: Map<Name, Row>) -> Page? {
   if not has_news { return none }
   total = total_of(rows, @candidates.size) else fail Misfit {}
   Page { ..self, version: @version + 1, total, rows }
+}
+
+spec fn fits(arrival: Row, held: Row?) -> Bool {
+  held is some(row)
+    and arrival.tally.electorate == row.tally.electorate
+    and arrival.tally.votes.size == row.tally.votes.size
 }
 
 spec fn newer(held: Row, arrival: Row?) -> Row {

@@ -87,6 +87,13 @@ pub fn Site.named_page(self, child: Region, row: Row) -> Page {
 // Returns the region's latest total. A parent may only name a version that a power cut can't take
 // back, and this one's writer may not have synced it yet, or may have been killed first.
 pub fn Site.durable_row(self, region: Region) -> Row {
+  claim if succeeds {
+    last Site.latest returned page
+      and page.region == region
+      and result.version == page.version
+      and result.tally == page.total
+  }
+
   row = @latest(region).row()
   @make_durable(region)
   row
