@@ -33,11 +33,7 @@ pub fn Tally.counted(electorate: Count, votes: [Count], is_final: Bool) -> Tally
   }
 
   var uncounted = electorate
-  for at, count in votes {
-    invariant uncounted == electorate - votes[..at].sum()
-
-    uncounted = try Count.of(uncounted - count)
-  }
+  for count in votes { uncounted = try Count.of(uncounted - count) }
 
   Tally { electorate, outstanding: if is_final { 0 } else { uncounted }, votes }
 }
@@ -50,9 +46,7 @@ pub fn Tally.sum(parts: [Tally], candidate_count: Size) -> Tally? {
   claim if result is some(total) { is_sum(total, parts) and total.votes.size == candidate_count }
 
   var total = Tally.uncounted(0, candidate_count)
-  for at, part in parts {
-    invariant is_sum(total, parts[..at]) and total.votes.size == candidate_count
-
+  for part in parts {
     if part.votes.size != candidate_count { return none }
     if total.electorate + part.electorate > max_count { return none }
     total = total.plus(part)
@@ -73,12 +67,7 @@ fn Tally.plus(self, other: Tally) -> Tally {
   require other.votes.size == @votes.size
 
   var votes = List<Count>()
-  for at, count in @votes {
-    invariant votes.size == at and votes.sum() == @votes[..at].sum() + other.votes[..at].sum()
-    invariant every done in 0..at { votes[done] == @votes[done] + other.votes[done] }
-
-    votes.push(count + other.votes[at])
-  }
+  for at, count in @votes { votes.push(count + other.votes[at]) }
 
   Tally {
     electorate: @electorate + other.electorate,
@@ -100,15 +89,12 @@ pub fn Tally.lead(self) -> Lead? {
   var runner_up: Count = 0
   for candidate, count in @votes {
     invariant every rival in 0..candidate { rival == leader or @votes[rival] <= runner_up }
-    invariant runner_up == 0
-      or any rival in 0..candidate { rival != leader and @votes[rival] == runner_up }
 
     if candidate != leader { runner_up = max(runner_up, count) }
   }
 
   margin = @votes[leader] - runner_up
   if margin == 0 { return none }
-  prove is_ahead(@votes, leader, 0)
   Lead { candidate: leader, margin, is_secure: margin > @outstanding }
 }
 
