@@ -84,10 +84,12 @@ test "what's built on a killed importer's work survives a power cut" with scenar
       sim.pause_at_file_operation(operation, 1s, () => import_lines(two_reports[..1]), _ => kill())
     if operation == 200 { expect killed is none }  // So no operation was left out.
 
-    expect import_lines(two_reports).exit_code == 0
+    // If the next importer only repeats the report, it may have nothing of its own to publish.
+    (count, verdict) = each((1, "Ada leads by 5, with 400"), (2, "Ada leads by 3, with 250"))
+    expect import_lines(two_reports[..count]).exit_code == 0
     power_loss()
     expect run_command("audit site").exit_code == 0
-    expect run_command("show site").stdout.contains("Ada leads by 3, with 250 outstanding")
+    expect run_command("show site").stdout.contains(verdict)
     expect run_command("show site Ohio/Dayton/North").stdout.contains("version 1: revision 1")
   })
 }
