@@ -88,6 +88,9 @@ pub fn Page.with_rows(self, arrivals: Map<Name, Row>) -> Page? {
     match result {
       some(next) => follows(self, next)
         and every name, held in @rows { next.rows.get(name) == newer(held, arrivals.get(name)) }
+        and any name, row in arrivals {
+          @rows.get(name) is some(held) and row.version > held.version
+        }
       none => every name, row in arrivals {
         @rows.get(name) is some(held) and held.version >= row.version
       }
