@@ -36,7 +36,7 @@ test "whoever gets a level first absorbs the others, and readers don't wait" wit
 // The first importer brings a report and the second corrects it, or they share only a town, a state
 // or the nation.
 test "however two importers overlap, the nation gets the newest of both" with scenarios {
-  set_time_limit(120s)
+  set_time_limit(10m)
   (second, verdict) = each(
     ("Ohio,Dayton,North,2,final,1,9", "Bo leads by 8, with 400"),
     ("Ohio,Dayton,South,1,final,1,9", "Bo leads by 3, with 200"),

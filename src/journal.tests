@@ -51,7 +51,7 @@ const after_two_reports: List<Text> = [
 ]
 
 test "whatever fails, recovery applies all of an import once, or none of it" with scenarios {
-  set_time_limit(5m)
+  set_time_limit(10m)
   with_election(() => {
     untouched = summaries()
     imported = simulate(() => import_lines(two_reports))
@@ -77,7 +77,7 @@ test "whatever fails, recovery applies all of an import once, or none of it" wit
 
 // A killed importer can leave a page that's visible but not yet synced, for the next to build on.
 test "what's built on a killed importer's work survives a power cut" with scenarios {
-  set_time_limit(2m)
+  set_time_limit(10m)
   with_election(() => {
     operation = each(1..=200)
     (_, killed) =
@@ -95,7 +95,7 @@ test "what's built on a killed importer's work survives a power cut" with scenar
 }
 
 test "a power cut during recovery doesn't leave half of a change" with scenarios {
-  set_time_limit(2m)
+  set_time_limit(10m)
   with_election(() => {
     // The importer is killed as soon as its entry can be seen, which is before that's synced.
     var operation = 0

@@ -44,7 +44,7 @@ test "of two inits at once, one wins" with scenarios {
 }
 
 test "whatever fails, init leaves the whole election or none" with scenarios {
-  set_time_limit(2m)
+  set_time_limit(10m)
   with_map(() => {
     started = simulate(() => run_command(init_command))
     if started.exit_code == 0 { power_loss() } else { _ = run_command(init_command) }

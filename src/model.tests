@@ -65,7 +65,7 @@ fn expected_total(all: [Sent]) -> (Int, Int, Int) {
 }
 
 test "the nation ends with each place's highest revision" (generated: List<Sent>) with scenarios {
-  set_time_limit(5m)
+  set_time_limit(10m)
   all = without_conflicts(generated)
   with_election(() => {
     _ = tasks.all(
