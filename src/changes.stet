@@ -12,6 +12,11 @@ pub data Change { place: Region, report: Report } where place.is_place()
 pub const fixed_columns: List<Text> = sheets.place_columns + ["revision", "status"]
 
 pub fn read(site: Site, text: Str) -> List<Change> {
+  // Counts are read in the order that the nation's page has its candidates.
+  claim before parse_report(_, names) {
+    any Site.latest returned page { page.region.names.is_empty() and page.candidates == names }
+  }
+
   candidates = site.latest(nation()).candidates
   var towns = Map<Region, Page?>()
   sheets.read(text, fixed_columns + candidates.map(name => Text(name)), line => {
@@ -31,6 +36,18 @@ pub fn read(site: Site, text: Str) -> List<Change> {
 }
 
 fn parse_report(line: Line, candidates: [Name]) -> Report {
+  claim if succeeds {
+    line.cell("revision").parse_digits(10) == result.revision
+      and line.cell("status") == result.status.name
+  }
+
+  // Each candidate gets the number in the column that has their name.
+  claim if succeeds {
+    result.votes.size == candidates.size and every at, name in candidates {
+      result.status == :withdrawn or line.cell(name).parse_digits(10) == result.votes[at]
+    }
+  }
+
   revision = parse_revision(line.cell("revision")) else fail line.refusal(
     "revision has to be a whole number from 0 to {Int.max_value().with_commas()}"
   )

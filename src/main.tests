@@ -145,6 +145,23 @@ test "columns are found by their names" with scenarios {
   })
 }
 
+// Neither the candidates nor the columns are in alphabetical order, or in each other's.
+test "each candidate gets the votes in their own column" with scenarios {
+  with_map(() => {
+    expect run_command("init site map.csv -c Bo -c Cy -c Ada").exit_code == 0
+    input = "state,town,place,revision,status,Cy,Ada,Bo\nUtah,Provo,West,1,final,3,10,100\n"
+    expect run_command("import site -", input: input).exit_code == 0
+    expect run_command("show site Utah").stdout == """
+      Utah, version 1
+             Version   Bo  Cy  Ada  Outstanding  Electorate
+      Provo        1  100   3   10            0         150
+      Total           100   3   10            0         150
+      Bo leads by 90, with 0 outstanding. The lead is secure.
+
+      """
+  })
+}
+
 test "one bad line refuses the whole file" with scenarios {
   (line, message) = each(
     ("Utah,Provo,East,1,final,1,1", "Utah/Provo/East isn't on the map"),
