@@ -29,6 +29,10 @@ claim never uses files except [
 claim never uses sites.Turn.publish except [journal.Entry.finish]
 claim never uses journal.Entry.discard except [journal.Entry.finish]
 
+// A region is only locked to carry a change, and nothing sleeps except to wait for a lock.
+claim never uses Site.take_turn except [journal.Entry.finish]
+claim never uses Timer.sleep except [io.lock]
+
 // Carries polling results up a tree of regional pages whose parts always add up.
 type Command =
   | init(site: cli.File, map: cli.FileOrDash, Init)  // start an election from a CSV of places
@@ -172,6 +176,9 @@ fn report_conflicts(batch: [Change], outcomes: [Outcome]) -> u8 {
 }
 
 fn show(site: Site, region: Text?, options: Show) -> u8 {
+  // This rules out locks too, so a reader never waits for an importer.
+  claim never uses files except [files.read]
+
   latest = if region is some(path) { page_at(site, path) } else { site.latest(nation()) }
   top = site.version_of(latest, options.version else latest.version)
     else fail Refused { message: "{latest.region.title()} is only at version {latest.version}" }
@@ -200,6 +207,8 @@ fn page_at(site: Site, path: Str) -> Page {
 }
 
 fn audit(site: Site) -> u8 {
+  claim never uses files except [files.read]
+
   counts = audits.audit(site)
   unfinished =
     journal.unfinished_slots(site).size.with_noun("unfinished import", "unfinished imports")

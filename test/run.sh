@@ -34,8 +34,17 @@ expect_exit 4 "$PROGRAM" import site conflict.csv
 expect_exit 1 "$PROGRAM" import site missing.csv
 expect_text err 'no such file or folder'
 
-# A reader isn't held up by the lock that importers take.
-expect_exit 0 flock site/nation timeout 60 "$PROGRAM" show site
+# A reader isn't held up by any of the locks that importers take.
+with_locks() {
+  ohio=site/nation/regions/Ohio
+  flock site/journal/0 flock site/nation flock $ohio flock $ohio/regions/Dayton \
+    flock $ohio/regions/Dayton/regions/North timeout 60 "$@"
+}
+
+for region in '' Ohio Ohio/Dayton Ohio/Dayton/North; do
+  expect_exit 0 with_locks "$PROGRAM" show site $region --depth 3
+done
+expect_exit 0 with_locks "$PROGRAM" audit site
 
 # One town with 5,000 places, all in one import.
 { echo state,town,place,electorate; seq -f 'A,B,%g,10' 5000; } > wide.csv
