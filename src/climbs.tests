@@ -1,17 +1,8 @@
 // Several importers at once.
-import io
 import sim
 import tasks
-import server/scenarios { main_host, run_command, wait }
-import ./helpers { expect_settled, import_lines, with_election }
-
-// Holds a region's lock for a second, as a slow importer would.
-fn hold_lock(folder: Path) {
-  main_host().run_function(() => {
-    _lock = io.lock("{folder}/")
-    _ = tasks.sleep(1s)
-  })
-}
+import server/scenarios { run_command, wait }
+import ./helpers { expect_settled, hold_lock, import_lines, with_election }
 
 test "whoever gets a level first absorbs the others, and readers don't wait" with scenarios {
   lines = [

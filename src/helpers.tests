@@ -1,5 +1,7 @@
 // A small election, for the tests that run the real main on a simulated machine.
-import server/scenarios { CommandResult, run_command }
+import io
+import tasks
+import server/scenarios { CommandResult, main_host, run_command }
 import ./main
 
 const map = """
@@ -37,4 +39,12 @@ pub const header = "state,town,place,revision,status,Ada,Bo"
 
 pub fn import_lines(lines: [Str]) -> CommandResult {
   run_command("import site -", input: "{header}\n{lines.map(line => "{line}\n").join("")}")
+}
+
+// Holds the lock on a region or a slot for a second, as a slow importer would.
+pub fn hold_lock(folder: Path) {
+  main_host().run_function(() => {
+    _lock = io.lock("{folder}/")
+    _ = tasks.sleep(1s)
+  })
 }

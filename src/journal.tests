@@ -1,7 +1,10 @@
 // Importers that die.
 import sim
-import server/scenarios { CommandResult, kill, power_loss, read_file, run_command, write_file }
-import ./helpers { expect_settled, import_lines, with_election }
+import tasks
+import server/scenarios {
+  CommandResult, kill, power_loss, read_file, run_command, wait, write_file,
+}
+import ./helpers { expect_settled, hold_lock, import_lines, with_election }
 
 const two_reports: [Str] = ["Ohio,Dayton,North,1,final,7,2", "Utah,Provo,West,1,final,1,3"]
 
@@ -33,6 +36,61 @@ test "a damaged entry is kept and reported, and holds nobody up" with scenarios 
     expect imported.stderr.starts_with("totals: can't finish the change in journal/0: ")
     expect read_file("site/journal/0/changes.json") == "\{"
     expect run_command("show site").stdout.contains("Ada leads by 3, with 250 outstanding")
+  })
+}
+
+// This makes `utah_entry` a conflict.
+fn import_other_utah_report() {
+  expect import_lines(["Utah,Provo,West,1,final,3,1"]).exit_code == 0
+}
+
+const utah_conflict =
+  "totals: finished an abandoned change: 0 applied, 0 repeated, 0 outdated, 1 conflicting\n"
+    + "totals: Utah/Provo/West already has a different revision 1\n"
+
+test "whoever finishes an abandoned change reports its conflict, once" with scenarios {
+  with_election(() => {
+    import_other_utah_report()
+    abandon("0", utah_entry)
+    if each(true, false) {
+      expect run_command("recover site") == CommandResult { exit_code: 4, stderr: utah_conflict }
+    } else {
+      expect import_lines(["Ohio,Dayton,North,1,final,7,2"]) == CommandResult {
+        stdout: "1 applied, 0 repeated, 0 outdated, 0 conflicting\n",
+        stderr: utah_conflict,
+      }
+    }
+
+    expect run_command("recover site") == CommandResult {}
+    expect run_command("show site Utah").stdout.contains("Ada leads by 2, with 0 outstanding")
+  })
+}
+
+test "recover exits with the worst of what it finds, in any order" with scenarios {
+  (other, exit_code) = each((`{"changes":[]}`, 4), ("\{", 3))
+  (conflict_slot, other_slot) = each(("0", "1"), ("1", "0"))
+  with_election(() => {
+    import_other_utah_report()
+    abandon(conflict_slot, utah_entry)
+    abandon(other_slot, other)
+    recovered = run_command("recover site")
+    expect recovered.exit_code == exit_code and recovered.stderr.contains(utah_conflict)
+  })
+}
+
+test "recover reports the conflict of an importer that dies while it waits" with scenarios {
+  with_election(() => {
+    import_other_utah_report()
+    abandon("0", utah_entry)
+    (_, recovered) = tasks.all(
+      () => hold_lock("site/journal/0"),
+      () => {
+        wait(500ms)
+        run_command("recover site")
+      },
+    )
+
+    expect recovered == CommandResult { exit_code: 4, stderr: utah_conflict }
   })
 }
 

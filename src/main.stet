@@ -112,6 +112,19 @@ fn candidate_names(words: [Text]) -> List<Name> {
 }
 
 fn import_reports(site: Site, reports: cli.FileOrDash) -> u8 {
+  // A file that's refused changes nothing.
+  claim before journal.adopt(_, _, _) { changes.read returned _ }
+  claim before journal.record(_, recorded) { changes.read returned recorded }
+
+  // It only succeeds by finishing the changes that it read, and its exit code is about those alone.
+  claim if succeeds {
+    any journal.record(_, recorded) returned _ {
+      any journal.Entry.finish(entry) returned outcomes {
+        entry.changes == recorded and result == conflict_code(outcomes)
+      }
+    }
+  }
+
   batch = changes.read(site, read_input(reports.path()))
 
   // Trouble with someone else's change is reported, but it doesn't stop or fail this one.
@@ -148,6 +161,11 @@ fn finish_abandoned(site: Site, wait: Duration) -> u8 {
 }
 
 fn finish_slot(site: Site, slot: Str, wait: Duration) -> u8 {
+  // A dead importer can't report its own conflicts, so whoever finishes its change does.
+  claim if succeeds {
+    every journal.Entry.finish(_) returned outcomes { result == conflict_code(outcomes) }
+  }
+
   entry = journal.adopt(site, slot, wait) else return 0
   outcomes = entry.finish()
   Log.line("totals: finished an abandoned change: {system.unquoted_line(summary(outcomes))}")
@@ -165,14 +183,23 @@ fn summary(outcomes: [Outcome]) -> Text {
 
 // Returns the exit code.
 fn report_conflicts(batch: [Change], outcomes: [Outcome]) -> u8 {
+  require outcomes.size == batch.size
+  claim result == conflict_code(outcomes)
+
   var exit_code: u8 = 0
   for at, change in batch {
+    invariant exit_code == conflict_code(outcomes[..at])
+
     if outcomes[at] != :conflicting { continue }
     message = "{change.place.title()} already has a different revision {change.report.revision}"
     exit_code = report(exit_conflict, message)
   }
 
   exit_code
+}
+
+spec fn conflict_code(outcomes: [Outcome]) -> u8 {
+  if outcomes.has(:conflicting) { exit_conflict } else { 0 }
 }
 
 fn show(site: Site, region: Text?, options: Show) -> u8 {

@@ -13,6 +13,14 @@ pub type Outcome = applied | repeated | outdated | conflicting
 
 // What becomes of this report at a place that already has `held`.
 pub fn Report.outcome(self, held: Report?) -> Outcome {
+  claim (result == :applied)
+    == (held is none or (held is some(other) and other.revision < @revision))
+  claim (result == :repeated) == (held == self)
+  claim (result == :conflicting)
+    == (held is some(other)
+      and other.revision == @revision
+      and (other.status != @status or other.votes != @votes))
+
   earlier = held else return :applied
   if @revision > earlier.revision { return :applied }
   if @revision < earlier.revision { return :outdated }
