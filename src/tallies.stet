@@ -85,14 +85,20 @@ pub fn Tally.lead(self) -> Lead? {
       and lead.is_secure == is_ahead(@votes, lead.candidate, @outstanding)
   }
 
+  claim if result is some(lead) { is_margin(@votes, lead.candidate, lead.margin) }
+
   leader = try @votes.find_max_by(count => count)
   var runner_up: Count = 0
   for candidate, count in @votes {
     invariant every rival in 0..candidate { rival == leader or @votes[rival] <= runner_up }
+    invariant runner_up == 0
+      or any rival in 0..candidate { rival != leader and @votes[rival] == runner_up }
 
     if candidate != leader { runner_up = max(runner_up, count) }
   }
 
+  spec other = if leader == 0 { 1 } else { 0 }
+  prove if @votes.size > 1 and runner_up == 0 { @votes[other] == 0 }
   margin = @votes[leader] - runner_up
   if margin == 0 { return none }
   Lead { candidate: leader, margin, is_secure: margin > @outstanding }
@@ -100,10 +106,23 @@ pub fn Tally.lead(self) -> Lead? {
 
 // Whether the candidate beats every rival by more than `gap`. One who is unopposed has to beat
 // zero.
-spec fn is_ahead(votes: [Count], candidate: Int, gap: Int) -> Bool {
+pub spec fn is_ahead(votes: [Count], candidate: Int, gap: Int) -> Bool {
   0 <= candidate < votes.size
     and votes[candidate] > gap
     and every rival in 0..votes.size { rival == candidate or votes[candidate] - votes[rival] > gap }
+}
+
+// Whether `margin` is the candidate's gap to the nearest rival, or all their votes if they're
+// unopposed.
+pub spec fn is_margin(votes: [Count], candidate: Int, margin: Int) -> Bool {
+  is_ahead(votes, candidate, margin - 1)
+    and if votes.size == 1 {
+      margin == votes[candidate]
+    } else {
+      any rival in 0..votes.size {
+        rival != candidate and votes[candidate] - votes[rival] == margin
+      }
+    }
 }
 
 // However the outstanding votes fall, nobody catches up with a leader who was called secure.

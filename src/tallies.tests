@@ -13,6 +13,11 @@ test "the margin is over the nearest rival" {
   expect partial(100, [5, 50, 40]).lead() == Lead { candidate: 1, margin: 10, is_secure: true }
 }
 
+test "an unopposed candidate's lead is all of their votes" {
+  expect partial(10, [5]).lead() == Lead { candidate: 0, margin: 5, is_secure: false }
+  expect partial(10, [6]).lead() == Lead { candidate: 0, margin: 6, is_secure: true }
+}
+
 test "a final count leaves nothing outstanding, however few voted" {
   expect Tally.counted(100, [2, 1], is_final: true)?.lead()
     == Lead { candidate: 0, margin: 1, is_secure: true }

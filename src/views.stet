@@ -4,7 +4,7 @@ import json { Json }
 import unicode
 import ./pages { Page }
 import ./regions { Name }
-import ./tallies { Count, Tally }
+import ./tallies { Count, Tally, is_ahead, is_margin }
 
 data JsonPage { page: format.Flat<Page>, lead: NamedLead? }
 data NamedLead { candidate: Name, margin: Count, is_secure: Bool }
@@ -49,6 +49,16 @@ fn verdict(page: Page) -> Text {
 }
 
 fn named_lead(page: Page) -> NamedLead? {
+  claim (result is none)
+    == every at in 0..page.candidates.size { not is_ahead(page.total.votes, at, 0) }
+  claim if result is some(lead) {
+    any at in 0..page.candidates.size {
+      lead.candidate == page.candidates[at] and is_margin(page.total.votes, at, lead.margin)
+    }
+  }
+
+  claim if result is some(lead) { lead.is_secure == (lead.margin > page.total.outstanding) }
+
   lead = try page.total.lead()
   NamedLead {
     candidate: page.candidates[lead.candidate],
