@@ -48,6 +48,7 @@ pub data Misfit {}
 
 pub fn Page.for_place(region: Region, candidates: [Name], electorate: Count) -> Page {
   require region.is_place()
+  claim result.total.electorate == electorate and result.total.outstanding == electorate
 
   Page { region, version: 0, candidates, total: Tally.uncounted(electorate, candidates.size) }
 }
@@ -137,16 +138,21 @@ fn total_of(rows: Map<Name, Row>, candidate_count: Size) -> Tally? {
   Tally.sum(rows.values().map(row => row.tally), candidate_count)
 }
 
-// `next` is the version after `page`, and nothing in it has gone back to something older.
+// `next` is the version after `page`, with the same voters and children, and nothing in it has gone
+// back to something older.
 pub spec fn follows(page: Page, next: Page) -> Bool {
   next.region == page.region
     and next.candidates == page.candidates
+    and next.total.electorate == page.total.electorate
     and next.version == page.version + 1
     and (page.report is none
       or (page.report is some(held)
         and next.report is some(report)
         and report.revision > held.revision))
+    and every name, _ in next.rows { page.rows.has(name) }
     and every name, held in page.rows {
-      next.rows.get(name) is some(row) and (row == held or row.version > held.version)
+      next.rows.get(name) is some(row)
+        and row.tally.electorate == held.tally.electorate
+        and (row == held or row.version > held.version)
     }
 }

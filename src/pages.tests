@@ -34,6 +34,12 @@ test "a withdrawal makes the whole place outstanding again" {
   expect page.with_report(final(1, [4, 3])) is none
 }
 
+test "a place keeps its electorate, however few voted" {
+  page = reported(place(10), final(1, [1, 0]))
+  expect page.total.electorate == 10
+  expect reported(page, final(2, [6, 4])).total.votes == [6, 4]
+}
+
 test "a report has to fit its place" {
   expect place(10).with_report(final(1, [6, 5])) fails Misfit {}
   expect place(10).with_report(final(1, [6])) fails Misfit {}
