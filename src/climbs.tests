@@ -1,8 +1,9 @@
 // Several importers at once.
 import sim
+import system
 import tasks
-import server/scenarios { run_command, wait }
-import ./helpers { expect_settled, hold_lock, import_lines, with_election }
+import server/scenarios { HostProcess, power_loss, read_file, run_command, start_command, wait }
+import ./helpers { expect_settled, header, hold_lock, import_lines, with_election }
 
 test "whoever gets a level first absorbs the others, and readers don't wait" with scenarios {
   lines = [
@@ -49,4 +50,65 @@ test "however two importers overlap, the nation gets the newest of both" with sc
     expect run_command("show site").stdout.contains(verdict)
     expect_settled()
   })
+}
+
+// Starts an import, and suspends it where it has left its mark for `parent` and holds no region.
+fn suspend_below(parent: Str, line: Str) -> HostProcess {
+  (_, importer) = tasks.all(
+    () => hold_lock(system.any_path(parent)),
+    () => {
+      process = start_command("import site -", piped_input: "{header}\n{line}\n")
+      wait(500ms)
+      process.signal(:stop)
+      process
+    },
+  )
+
+  importer
+}
+
+// The live importer's climb meets the other's in a town, a state or the nation.
+test "an importer arrives even if the one that took its mark is killed" with scenarios {
+  set_time_limit(10m)
+  run_as_written()
+  (place, parent, mark) = each(
+    ("Ohio,Dayton,South", "site/nation/regions/Ohio/regions/Dayton", "South"),
+    ("Ohio,Akron,East", "site/nation/regions/Ohio", "Akron"),
+    ("Utah,Provo,West", "site/nation", "Utah"),
+  )
+  with_election(() => {
+    survivor = suspend_below(parent, "{place},1,final,0,9")
+    mark_file = "{parent}/waiting/{mark}"
+    expect read_file(mark_file) is not none
+
+    operation = each(1..=200)
+    (_, killed) = sim.pause_at_file_operation(
+      operation,
+      1s,
+      () => import_lines(["Ohio,Dayton,North,1,final,7,0"]),
+      caller => sim.kill(caller),
+    )
+
+    // So no operation was left out, and taking the mark was among them.
+    if operation == 200 { expect killed is none and read_file(mark_file) is none }
+
+    survivor.signal(:cont)
+    expect survivor.wait_for_exit(1m) == 0
+    power_loss()
+
+    // Nobody has recovered yet, and only the survivor has votes for Bo.
+    expect nation_votes() is "0,9" | "7,9"
+    expect run_command("audit site").exit_code == 0
+
+    has_begun = run_command("show site Ohio/Dayton/North").stdout.contains("revision 1")
+    expect run_command("recover site").exit_code == 0
+    expect nation_votes() == "7,9" or (not has_begun and nation_votes() == "0,9")
+    expect_settled()
+  })
+}
+
+// The nation's total comes before its rows.
+fn nation_votes() -> Text {
+  shown = run_command("show site --json").stdout
+  (shown.cut_text(`"votes":[`).1 else panic("a page has votes")).cut(']').0
 }
