@@ -152,25 +152,38 @@ test "what's built on a killed importer's work survives a power cut" with scenar
   })
 }
 
+// Kills an importer as soon as its entry can be seen, which is before that's synced.
+fn leave_unsynced_entry() {
+  var operation = 0
+  while read_file("site/journal/0/changes.json") is none {
+    operation += 1
+    _ = sim.pause_at_file_operation(operation, 1s, () => import_lines(two_reports), _ => kill())
+  }
+}
+
 test "a power cut during recovery doesn't leave half of a change" with scenarios {
   set_time_limit(10m)
+  run_as_written()
   with_election(() => {
-    // The importer is killed as soon as its entry can be seen, which is before that's synced.
-    var operation = 0
-    while read_file("site/journal/0/changes.json") is none {
-      operation += 1
-      _ = sim.pause_at_file_operation(operation, 1s, () => import_lines(two_reports), _ => kill())
-    }
-
-    _ = sim.pause_at_file_operation(
-      each(1..=100) * 3,
-      1s,
+    untouched = summaries()
+    leave_unsynced_entry()
+    operation = each(1..=300)
+    (_, has_begun) = sim.pause_at_file_operation(
+      operation,
+      1m,
       () => run_command("recover site"),
-      _ => power_loss(),
+      _ => {
+        is_changed = summaries() != untouched
+        power_loss()
+        is_changed
+      },
     )
+
+    if operation == 300 { expect has_begun is none }  // So no operation was left out.
+    expect run_command("audit site").exit_code == 0
     expect run_command("recover site").exit_code == 0
     expect_settled()
-    expect summaries() == after_two_reports or summaries().all(line => line.contains("version 0"))
+    expect summaries() == after_two_reports or (has_begun == false and summaries() == untouched)
   })
 }
 
