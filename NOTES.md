@@ -37,6 +37,8 @@
 - A file's reports needn't appear together, since another importer may carry some of them up sooner.
 - An import finishes abandoned changes before its own. If it can't, it says so and goes on, and its exit
   code is only about its own reports.
+- A dead importer's conflicts are reported by whoever finishes its change, and make `recover` exit with 4.
+  After a death a conflict may be reported twice.
 - An importer that's suspended while it holds a lock holds up other importers until it resumes or is killed.
 - A reader may see a version in the instant before it's synced. A power cut can take that version back,
   but never one that a parent names, and recovery applies its reports again.

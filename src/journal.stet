@@ -60,15 +60,13 @@ pub fn adopt(site: Site, slot: Str, wait: Duration) -> Entry? {
 }
 
 // If this fails, the entry stays for the next importer.
-pub fn Entry.finish(self) -> List<Outcome> {
-  claim before Entry.discard(_) { climbs.carry(changes: @changes) returned _ }
+pub fn Entry.carry(self) -> List<Outcome> {
+  claim if succeeds { climbs.carry(changes: @changes) returned result }
 
-  outcomes = climbs.carry(@site, @changes)
-  @discard()
-  outcomes
+  climbs.carry(@site, @changes)
 }
 
-fn Entry.discard(self) { io.remove(entry_file(@site, @slot)) }
+pub fn Entry.discard(self) { io.remove(entry_file(@site, @slot)) }
 
 fn try_lock(site: Site, slot: Str, wait: Duration) -> io.Lock? {
   io.lock("{slot_folder(site, slot)}/", wait) catch io.Error { reason: :busy, .. } { none }

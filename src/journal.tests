@@ -94,6 +94,30 @@ test "recover reports the conflict of an importer that dies while it waits" with
   })
 }
 
+test "wherever its importer or its recovery is killed, a conflict is reported" with scenarios {
+  set_time_limit(10m)
+  run_as_written()
+  kills_recovery = each(false, true)
+  with_election(() => {
+    import_other_utah_report()
+    if kills_recovery { leave_unsynced_entry() }
+    operation = each(1..=250)
+    (victim, killed) = sim.pause_at_file_operation(
+      operation,
+      1s,
+      () => if kills_recovery { run_command("recover site") } else { import_lines(two_reports) },
+      _ => kill(),
+    )
+
+    if operation == 250 { expect killed is none }  // So no operation was left out.
+    errors = victim.stderr + run_command("recover site").stderr
+
+    // The other report shows whether the change had got as far as the journal.
+    is_applied = run_command("show site Ohio/Dayton/North").stdout.contains("revision 1")
+    expect errors.contains("Utah/Provo/West already has a different revision 1") == is_applied
+  })
+}
+
 // The versions in the headings show that nothing was applied twice.
 fn summaries() -> List<Text> {
   ["", "Ohio/Dayton/North", "Utah/Provo/West"].map(region => {

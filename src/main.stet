@@ -26,11 +26,18 @@ claim never uses files except [
   journal.Entry.discard,
 ]
 
-claim never uses sites.Turn.publish except [journal.Entry.finish]
-claim never uses journal.Entry.discard except [journal.Entry.finish]
+claim never uses sites.Turn.publish except [journal.Entry.carry]
+
+// An entry stays in the journal until it has been carried and its conflicts have been reported, so
+// that a death loses neither.
+claim before journal.Entry.discard(entry) inside import_reports, finish_slot {
+  any journal.Entry.carry(carried) returned outcomes {
+    identical(carried, entry) and report_conflicts(entry.changes, outcomes) returned _
+  }
+}
 
 // A region is only locked to carry a change, and nothing sleeps except to wait for a lock.
-claim never uses Site.take_turn except [journal.Entry.finish]
+claim never uses Site.take_turn except [journal.Entry.carry]
 claim never uses Timer.sleep except [io.lock]
 
 // Carries polling results up a tree of regional pages whose parts always add up.
@@ -119,7 +126,7 @@ fn import_reports(site: Site, reports: cli.FileOrDash) -> u8 {
   // It only succeeds by finishing the changes that it read, and its exit code is about those alone.
   claim if succeeds {
     any journal.record(_, recorded) returned _ {
-      any journal.Entry.finish(entry) returned outcomes {
+      any journal.Entry.carry(entry) returned outcomes {
         entry.changes == recorded and result == conflict_code(outcomes)
       }
     }
@@ -129,9 +136,12 @@ fn import_reports(site: Site, reports: cli.FileOrDash) -> u8 {
 
   // Trouble with someone else's change is reported, but it doesn't stop or fail this one.
   _ = finish_abandoned(site, wait: 0s)
-  outcomes = journal.record(site, batch).finish()
+  entry = journal.record(site, batch)
+  outcomes = entry.carry()
+  exit_code = report_conflicts(batch, outcomes)
+  entry.discard()
   Console.print(summary(outcomes))
-  report_conflicts(batch, outcomes)
+  exit_code
 }
 
 // The first pass doesn't wait, so that a dead importer's change isn't held up behind a slow one's.
@@ -163,13 +173,15 @@ fn finish_abandoned(site: Site, wait: Duration) -> u8 {
 fn finish_slot(site: Site, slot: Str, wait: Duration) -> u8 {
   // A dead importer can't report its own conflicts, so whoever finishes its change does.
   claim if succeeds {
-    every journal.Entry.finish(_) returned outcomes { result == conflict_code(outcomes) }
+    every journal.Entry.carry(_) returned outcomes { result == conflict_code(outcomes) }
   }
 
   entry = journal.adopt(site, slot, wait) else return 0
-  outcomes = entry.finish()
+  outcomes = entry.carry()
   Log.line("totals: finished an abandoned change: {system.unquoted_line(summary(outcomes))}")
-  report_conflicts(entry.changes, outcomes)
+  exit_code = report_conflicts(entry.changes, outcomes)
+  entry.discard()
+  exit_code
 }
 
 // Unfinished work matters more than a conflict.
