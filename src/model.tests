@@ -1,87 +1,241 @@
-// Compares the whole program with a plain model of the spec, while importers run side by side.
+// Compares the whole program with a plain model of the spec, which shares no code with it.
+import json { Json }
+import sim
 import tasks
-import server/scenarios { run_command }
-import ./helpers { expect_settled, import_lines, with_election }
+import server/scenarios { CommandResult, run_command, wait }
+import ./helpers { expect_settled, with_map }
 
-table Place | path: Str           | electorate: Int {
-  north     | "Ohio,Dayton,North" | 100
-  south     | "Ohio,Dayton,South" | 200
-  east      | "Ohio,Akron,East"   | 50
-  west      | "Utah,Provo,West"   | 150
+// Names come again in other towns and states. Electorates are small, so that ties are common.
+table Place    | path: Str           | electorate: Int {
+  north        | "Ohio/Dayton/North" | 6
+  south        | "Ohio/Dayton/South" | 9
+  akron_north  | "Ohio/Akron/North"  | 4
+  utah_north   | "Utah/Dayton/North" | 12
+  utah_nowhere | "Utah/Dayton/Empty" | 0
 }
+
+// These are in the order that `show --depth` prints them.
+const regions: [Str] = [
+  "", "Ohio", "Ohio/Dayton", "Ohio/Dayton/North", "Ohio/Dayton/South", "Ohio/Akron",
+  "Ohio/Akron/North", "Utah", "Utah/Dayton", "Utah/Dayton/North", "Utah/Dayton/Empty",
+]
+
+// This order is neither the alphabet's nor that of the columns in `file_of`.
+const candidates: List<Text> = ["Cy", "Ada", "Bo"]
 
 type Status = partial | final | withdrawn
 type Revision = Int where 0 <= it <= 3
-type Percent = Int where 0 <= it <= 100
-type Importer = Int where 0 <= it < 3
+type Votes = Int where 0 <= it <= 6
 
-data Sent {
-  by: Importer,
-  place: Place,
-  revision: Revision,
-  status: Status,
-  ada: Percent,
-  bo: Percent,
+data Sent { place: Place, revision: Revision, status: Status, cy: Votes, ada: Votes, bo: Votes }
+type Batch = List<Sent> where it.size <= 5
+
+// What the JSON says of a region, apart from its rows and its version.
+data View { region: Names, candidates: List<Text>, total: Total, report: Report?, lead: Lead? }
+data Names { names: List<Text> }
+data Total { electorate: Int, outstanding: Int, votes: List<Int> }
+data Report { revision: Int, status: Status, votes: List<Int> }
+data Lead { candidate: Text, margin: Int, is_secure: Bool }
+data Versioned { version: Int }
+
+View is Json
+Versioned is Json
+
+// Each candidate gets their number of votes, or else the voters who are left.
+fn Sent.report(self) -> Report {
+  voters = if @status == :withdrawn { 0 } else { @place.electorate }
+  cy = min(@cy, voters)
+  ada = min(@ada, voters - cy)
+  Report { revision: @revision, status: @status, votes: [cy, ada, min(@bo, voters - cy - ada)] }
 }
 
-// Ada gets her share of the electorate, and Bo gets his of the rest.
-fn Sent.votes(self) -> (Int, Int) {
-  if @status == :withdrawn { return (0, 0) }
-  ada = @place.electorate * @ada / 100
-  (ada, (@place.electorate - ada) * @bo / 100)
+fn file_of(batch: [Sent]) -> Text {
+  var text = "Bo,state,town,place,Cy,revision,status,Ada\n"
+  for sent in batch {
+    votes = sent.report().votes
+    place = sent.place.path.replace("/", ",")
+    text.add("{votes[2]},{place},{votes[0]},{sent.revision},{sent.status.name},{votes[1]}\n")
+  }
+
+  text
 }
 
-fn Sent.line(self) -> Text {
-  (ada, bo) = @votes()
-  "{@place.path},{@revision},{@status.name},{ada},{bo}"
+// The report that stands at each place that has one.
+type Standing = Map<Place, Report>
+
+fn view_of(standing: Standing, region: Str) -> View {
+  var total = Total { electorate: 0, outstanding: 0, votes: [0, 0, 0] }, report: Report? = none
+  for place in Place.all.filter(place => place.path.starts_with(region)) {
+    held = standing.get(place) else Report { revision: 0, status: :partial, votes: [0, 0, 0] }
+    total.electorate += place.electorate
+    if held.status != :final { total.outstanding += place.electorate - held.votes.sum() }
+    for at, count in held.votes { total.votes[at] += count }
+    if place.path == region { report = standing.get(place) }
+  }
+
+  names = region.split('/').filter(name => name != "").map(name => Text(name))
+  View { region: Names { names }, candidates, total, report, lead: lead_of(total) }
 }
 
-// A conflict has no one right answer, so a revision that comes again is made a repeat.
-fn without_conflicts(all: [Sent]) -> List<Sent> {
-  all.map(sent => {
-    first = all.first_where(other => other.place == sent.place and other.revision == sent.revision)
-      else panic("it matches itself")
-    Sent { ..first, by: sent.by }
+fn lead_of(total: Total) -> Lead? {
+  ranked = [0, 1, 2].sorted_by(at => -total.votes[at])
+  margin = total.votes[ranked[0]] - total.votes[ranked[1]]
+  if margin == 0 { return none }
+  Lead { candidate: candidates[ranked[0]], margin, is_secure: margin > total.outstanding }
+}
+
+fn views_of(standing: Standing) -> List<View> { regions.map(region => view_of(standing, region)) }
+
+// A page has a version for each report that its place took, or each file that changed it.
+data Model { standing: Standing = Map(), versions: List<Int> = List.filled(regions.size, 0) }
+
+// What an importer has to say about a file.
+data Outcome { summary: Text, conflicts: Text }
+
+fn Model.take_file(edit self, batch: [Sent]) -> Outcome {
+  var applied = List<Place>(), repeated = 0, outdated = 0, conflicts = List<Text>()
+  for sent in batch {
+    held = @standing.get(sent.place)
+    held_revision = held?.revision else -1
+    if sent.revision > held_revision {
+      applied.push(sent.place)
+      @standing[sent.place] = sent.report()
+    } else if sent.revision < held_revision {
+      outdated += 1
+    } else if held == sent.report() {
+      repeated += 1
+    } else {
+      conflicts.push(sent.conflict())
+    }
+  }
+
+  for at, region in regions {
+    count = applied.count(place => place.path.starts_with(region))
+    @versions[at] += if Place.all.any(place => place.path == region) {
+      count
+    } else {
+      min(count, 1)
+    }
+  }
+
+  Outcome {
+    summary: "{applied.size} applied, {repeated} repeated, {outdated} outdated, "
+      + "{conflicts.size} conflicting\n",
+    conflicts: conflicts.join(""),
+  }
+}
+
+fn Sent.conflict(self) -> Text {
+  "totals: {@place.path} already has a different revision {@revision}\n"
+}
+
+fn Outcome.exit_code(self) -> Int {
+  if @conflicts == "" { 0 } else { 4 }
+}
+
+fn Outcome.of_import(self) -> CommandResult {
+  CommandResult { exit_code: @exit_code(), stdout: @summary, stderr: @conflicts }
+}
+
+fn with_model_election(scene: fn()) {
+  lines = Place.all.map(place => "{place.path.replace("/", ",")},{place.electorate}\n")
+  with_map(() => {
+    map = "state,town,place,electorate\n{lines.join("")}"
+    expect run_command("init site - -c {candidates.join(" -c ")}", input: map).exit_code == 0
+    scene()
   })
 }
 
-// Returns Ada's votes, Bo's and those outstanding.
-fn expected_total(all: [Sent]) -> (Int, Int, Int) {
-  var ada = 0, bo = 0, outstanding = 0
-  for place in Place.all {
-    reports = all.filter(sent => sent.place == place)
-    newest = reports.max_by(sent => sent.revision) else {
-      outstanding += place.electorate
-      continue
-    }
-
-    (for_ada, for_bo) = newest.votes()
-    ada += for_ada
-    bo += for_bo
-    if newest.status != :final { outstanding += place.electorate - for_ada - for_bo }
-  }
-
-  (ada, bo, outstanding)
+fn import_batch(batch: [Sent]) -> CommandResult {
+  run_command("import site -", input: file_of(batch))
 }
 
-test "the nation ends with each place's highest revision" (generated: List<Sent>) with scenarios {
-  set_time_limit(10m)
-  all = without_conflicts(generated)
-  with_election(() => {
-    _ = tasks.all(
-      () => tasks.map_index(3, importer => {
-        lines = all.filter(sent => sent.by == importer).map(sent => sent.line())
-        expect import_lines(lines.map(line => line[..])).exit_code == 0
-      }),
-      () => { expect run_command("show site --depth 3").exit_code == 0 },
-    )
+const show_all = "show site --depth 3 --json"
 
-    (ada, bo, outstanding) = expected_total(all)
-    shown = run_command("show site --json").stdout
-    expect shown.contains(
-      `"total":{"electorate":500,"outstanding":` + "{outstanding},\"votes\":[{ada},{bo}]"
-    )
-    expect shown.contains(`"is_secure":true`) == ((ada - bo).abs() > outstanding)
+fn views_in(shown: CommandResult) -> List<View> {
+  expect shown.exit_code == 0
+  shown.stdout.lines().map(line => json.decode<View>(line))
+}
+
+fn standing_in(views: [View]) -> Standing {
+  var standing = Map<Place, Report>()
+  for view in views {
+    place = Place.all.first_where(place => place.path == view.region.names.join("/")) else continue
+    if view.report is some(report) { standing[place] = report }
+  }
+
+  standing
+}
+
+fn expect_site(model: Model) {
+  shown = run_command(show_all)
+  expect views_in(shown) == views_of(model.standing)
+  expect shown.stdout.lines().map(line => json.decode<Versioned>(line).version) == model.versions
+}
+
+type Batches = List<Batch> where it.size <= 6
+
+test "every region agrees with the model after each import" (batches: Batches) with scenarios {
+  set_time_limit(10m)
+  with_model_election(() => {
+    var model = Model {}
+    expect_site(model)
+    for batch in batches {
+      expect import_batch(batch) == model.take_file(batch).of_import()
+      expect_site(model)
+      expect_settled()
+    }
+  })
+}
+
+// Of two reports with one revision, either may be the first to come.
+fn is_newest_of(standing: Standing, all: [Sent]) -> Bool {
+  Place.all.all(place => {
+    here = all.filter(sent => sent.place == place)
+    held = standing.get(place) else return here.is_empty()
+    here.any(sent => sent.report() == held) and here.all(sent => sent.revision <= held.revision)
+  })
+}
+
+// An importer names each of its reports that lost to another of the same revision and would
+// otherwise stand, and it names no report that nothing contradicts.
+fn expect_conflicts(imported: CommandResult, batch: [Sent], all: [Sent], standing: Standing) {
+  for sent in batch {
+    if standing.get(sent.place) is some(held) and held.revision == sent.revision {
+      expect held == sent.report() or imported.stderr.contains(sent.conflict())
+    }
+  }
+
+  disputed = batch.filter(sent => all.any(other => {
+    other.conflict() == sent.conflict() and other.report() != sent.report()
+  }))
+
+  for line in imported.stderr.lines() { expect disputed.any(sent => sent.conflict() == "{line}\n") }
+  expect imported.exit_code == if imported.stderr == "" { 0 } else { 4 }
+}
+
+// Three importers and a reader start at about the same time. The reader's result comes last.
+fn run_side_by_side(batches: [List<Sent>]) -> List<CommandResult> {
+  tasks.map_index(batches.size + 1, at => {
+    wait(Duration.from_ms(Sim.below(2) * Sim.below(200)))
+    if at < batches.size { import_batch(batches[at]) } else { run_command(show_all) }
+  })
+}
+
+test "side by side, each place ends with its highest revision" (batches: [List<Sent>; 3])
+    with scenarios {
+  set_time_limit(10m)
+  all = batches.flat_map(batch => copy batch)
+  with_model_election(() => {
+    results = run_side_by_side(batches)
+    glimpse = views_in(results[batches.size])
+    expect glimpse == views_of(standing_in(glimpse))
+
+    views = views_in(run_command(show_all))
+    standing = standing_in(views)
+    expect is_newest_of(standing, all)
+    expect views == views_of(standing)
+    for at, batch in batches { expect_conflicts(results[at], batch, all, standing) }
     expect_settled()
   })
 }
