@@ -2,7 +2,7 @@
 import json { Json }
 import sim
 import tasks
-import server/scenarios { CommandResult, run_command, wait }
+import server/scenarios { CommandResult, kill, power_loss, read_file, run_command, wait }
 import ./helpers { expect_settled, with_map }
 
 // Names come again in other towns and states. Electorates are small, so that ties are common.
@@ -188,6 +188,63 @@ test "every region agrees with the model after each import" (batches: Batches) w
   })
 }
 
+// Where the file's first few reports leave the model, if that's what the places now show.
+fn progress_through(model: Model, batch: [Sent]) -> Model {
+  shown =
+    standing_in(Place.all.flat_map(place => views_in(run_command("show site {place.path} --json"))))
+  for count in 0..=batch.size {
+    var partway = copy model
+    _ = partway.take_file(batch[..count])
+    if partway.standing == shown { return partway }
+  }
+
+  panic("the places show something that no part of the file leads to")
+}
+
+data Death { batch: Batch, cuts_power: Bool, is_found_by_import: Bool }
+type Deaths = List<Death> where it.size <= 4
+
+// An import takes about this many file operations, and some finish before their death is due.
+fn some_operation(report_count: Int) -> Int { 1 + Sim.below(100 + 50 * report_count) }
+
+test "every region agrees with the model after each death" (deaths: Deaths) with scenarios {
+  set_time_limit(10m)
+  with_model_election(() => {
+    var model = Model {}
+    for death in deaths {
+      _ = sim.pause_at_file_operation(
+        some_operation(death.batch.size),
+        1s,
+        () => import_batch(death.batch),
+        _ => if death.cuts_power { power_loss() } else { kill() },
+      )
+
+      var partway = progress_through(model, death.batch)
+      is_untouched = partway.standing == model.standing
+      rest = partway.take_file(death.batch)
+      recovery = "totals: finished an abandoned change: {rest.summary}{rest.conflicts}"
+      var finished = copy model
+      _ = finished.take_file(death.batch)
+
+      if read_file("site/journal/0/changes.json") is none {
+        // It has done nothing or everything, and its sender can't tell which.
+        expect_site(if is_untouched { model } else { finished })
+        expect import_batch(death.batch) == rest.of_import()
+      } else if death.is_found_by_import {
+        expect import_batch([])
+          == CommandResult { ..finished.take_file([]).of_import(), stderr: recovery }
+      } else {
+        expect run_command("recover site")
+          == CommandResult { exit_code: rest.exit_code(), stderr: recovery }
+      }
+
+      model = finished
+      expect_site(model)
+      expect_settled()
+    }
+  })
+}
+
 // Of two reports with one revision, either may be the first to come.
 fn is_newest_of(standing: Standing, all: [Sent]) -> Bool {
   Place.all.all(place => {
@@ -236,6 +293,46 @@ test "side by side, each place ends with its highest revision" (batches: [List<S
     expect is_newest_of(standing, all)
     expect views == views_of(standing)
     for at, batch in batches { expect_conflicts(results[at], batch, all, standing) }
+    expect_settled()
+  })
+}
+
+test "when one of them is killed, the rest arrive, and its file is applied whole or not at all" (
+  batches: [Batch; 3],
+) with scenarios {
+  set_time_limit(10m)
+  all = batches.flat_map(batch => copy batch)
+  with_model_election(() => {
+    (results, killed) = sim.pause_at_file_operation(
+      some_operation(all.size),
+      1s,
+      () => run_side_by_side(batches),
+      caller => sim.kill(caller),
+    )
+
+    dead = results.find_where(result => result.exit_code == 137)
+    expect (dead is none) == (killed is none)
+    var survivors = List<Sent>()
+    for at, batch in batches {
+      if dead == at { continue }
+      expect results[at].exit_code
+        == if results[at].stdout.ends_with(" 0 conflicting\n") { 0 } else { 4 }
+      survivors.extend(batch)
+    }
+
+    // Nobody has to recover for the nation to have the survivors' reports.
+    power_loss()
+    early = views_in(run_command(show_all))
+    arrived = standing_in(early)
+    expect early == views_of(arrived)
+    expect survivors.all(sent => (arrived.get(sent.place)?.revision else -1) >= sent.revision)
+
+    recovered = run_command("recover site")
+    expect recovered.exit_code == if recovered.stderr.contains("already has") { 4 } else { 0 }
+    views = views_in(run_command(show_all))
+    standing = standing_in(views)
+    expect is_newest_of(standing, all) or is_newest_of(standing, survivors)
+    expect views == views_of(standing)
     expect_settled()
   })
 }
