@@ -7,25 +7,90 @@ import ./failures { Damaged }
 import ./pages { Page, Row }
 import ./regions { Name, Region, nation }
 import ./reports { Outcome, Report }
-import ./sites { Site }
+import ./sites { Site, Turn }
 
 // Returns what became of each change. By then the nation's page has it or a later one, durably.
 pub fn carry(site: Site, changes: [Change]) -> List<Outcome> {
+  claim if succeeds {
+    result.size == changes.size and every at, change in changes {
+      any deliver(_, place, report) returned outcome {
+        place == change.place and report == change.report and outcome == result[at]
+      }
+    }
+  }
+
+  // No level starts until every change has climbed all the levels below it.
+  claim before absorb(_, parent, _) {
+    every change in changes { has_climbed(change, parent.names.size + 1) }
+  }
+
+  // It ends by syncing the nation's page, once every change has climbed all the way.
+  claim before Site.make_durable(_, region) {
+    if region.names.is_empty() {
+      every change in changes { has_climbed(change, 0) }
+    }
+  }
+
+  claim if succeeds {
+    every change in changes { has_climbed(change, 0) }
+      and any Site.make_durable(_, region) returned _ { region.names.is_empty() }
+  }
+
   outcomes = changes.map(change => deliver(site, change.place, change.report))
 
   // A repeat climbs too, since whoever brought it first may not have reached the top yet.
   var level = changes.map(change => change.place)
+  spec var depth = 3  // That of the regions in `level`
   while not level.is_empty() {
+    invariant -1 <= depth <= 3
+    invariant every region in level { region.names.size == depth }
+    invariant every change in changes { has_climbed(change, depth) }
+    invariant every change in changes {
+      depth < 0 or any region in level { region.names == change.place.names[..depth] }
+    }
+
     families = by_parent(level)
-    for parent, children in families { absorb(site, parent, children) }
+    for parent, children in families {
+      invariant every change in changes { has_climbed(change, depth) }
+      invariant every done, names in families {
+        _rest.has(done) or any absorb(_, absorber, absorbed) returned _ {
+          absorber == done and identical(absorbed, names)
+        }
+      }
+
+      absorb(site, parent, children)
+    }
+
     level = families.keys()
+    spec depth -= 1
   }
 
   site.make_durable(nation())
   outcomes
 }
 
+// The change was delivered, and each region above its place has absorbed the one below, up to this
+// depth. The nation's depth is 0.
+spec fn has_climbed(change: Change, depth: Int) -> Bool {
+  deliver(_, change.place, change.report) returned _ and every at in 0..change.place.names.size {
+    at < depth or any absorb(_, parent, children) returned _ {
+      parent.names == change.place.names[..at] and children.has(change.place.names[at])
+    }
+  }
+}
+
 fn by_parent(regions: [Region]) -> Map<Region, Set<Name>> {
+  claim every region in regions {
+    region.names.is_empty() or any parent, children in result {
+      parent.names == region.names[..region.names.size - 1]
+        and children.has(region.names[region.names.size - 1])
+    }
+  }
+
+  claim every parent, _ in result {
+    any region in regions { region.names.size == parent.names.size + 1 }
+  }
+
   var families = Map<Region, Set<Name>>()
   for region in regions {
     (parent, name) = region.parent_and_name() else continue
@@ -36,6 +101,18 @@ fn by_parent(regions: [Region]) -> Map<Region, Set<Name>> {
 }
 
 fn deliver(site: Site, place: Region, report: Report) -> Outcome {
+  // The outcome is judged against the page that was read under the lock, and it's only called
+  // applied if it was published.
+  claim if succeeds {
+    any Site.take_turn(_, region) returned turn {
+      region == place and result == report.outcome(turn.page.report)
+    }
+  }
+
+  claim if succeeds and result == :applied {
+    any Turn.publish(_, next) returned _ { next.region == place and next.report == report }
+  }
+
   turn = site.take_turn(place)
   outcome = report.outcome(turn.page.report)
   next = turn.page.with_report(report) catch _ {
@@ -57,9 +134,25 @@ fn absorb(site: Site, parent: Region, children: Set<Name>) {
     }
   }
 
+  // Each of these children is offered to the parent's page, whether or not its mark is still there.
+  claim if succeeds { Page.with_rows returned _ }
+  claim before Page.with_rows(page, arrivals) {
+    page.region == parent and every name in children { arrivals.has(name) }
+  }
+
+  // Whatever is new in that page is published.
+  claim if succeeds {
+    after Page.with_rows(_, _) returned some(next) {
+      any Turn.publish(_, published) returned _ { identical(published, next) }
+    }
+  }
+
   turn = site.take_turn(parent)
+  names = children.union(Set.of(turn.take_waiting()))
   var arrivals = Map<Name, Row>()
-  for name in children.union(Set.of(turn.take_waiting())) {
+  for name in names {
+    invariant every child in children { _rest.has(child) or arrivals.has(child) }
+
     arrivals[name] = site.durable_row(parent.child(name))
   }
 
