@@ -2,7 +2,9 @@
 import sim
 import system
 import tasks
-import server/scenarios { HostProcess, power_loss, read_file, run_command, start_command, wait }
+import server/scenarios {
+  HostProcess, power_loss, read_file, run_command, start_command, wait, write_file,
+}
 import ./helpers { expect_settled, header, hold_lock, import_lines, with_election }
 
 test "whoever gets a level first absorbs the others, and readers don't wait" with scenarios {
@@ -35,11 +37,14 @@ test "however two importers overlap, the nation gets the newest of both" with sc
     ("Ohio,Akron,East,1,final,1,9", "Bo leads by 3, with 350"),
     ("Utah,Provo,West,1,final,1,9", "Bo leads by 3, with 250"),
   )
+
+  // After the short pause they run side by side. In the long one, the second gets as far as it can.
+  pause = each(20ms, 1s)
   with_election(() => {
     operation = each(1..=200)
     (first_result, second_result) = sim.pause_at_file_operation(
       operation,
-      20ms,
+      pause,
       () => import_lines(["Ohio,Dayton,North,1,final,7,2"]),
       _ => import_lines([second]),
     )
@@ -111,4 +116,24 @@ test "an importer arrives even if the one that took its mark is killed" with sce
 fn nation_votes() -> Text {
   shown = run_command("show site --json").stdout
   (shown.cut_text(`"votes":[`).1 else panic("a page has votes")).cut(']').0
+}
+
+test "an importer waits for a region's lock, however long it's held" with scenarios {
+  with_election(() => {
+    (_, imported) = tasks.all(
+      () => hold_lock("site/nation/regions/Utah", 5m),
+      () => import_lines(["Utah,Provo,West,1,final,7,2"]),
+    )
+
+    expect imported.exit_code == 0 and nation_votes() == "7,2"
+  })
+}
+
+test "a stray file among the marks is left alone" with scenarios {
+  with_election(() => {
+    file = "site/nation/waiting/{each("Iowa", ".hidden")}"
+    write_file(file, "")
+    expect import_lines(["Utah,Provo,West,1,final,7,2"]).exit_code == 0
+    expect nation_votes() == "7,2" and read_file(file) == ""
+  })
 }

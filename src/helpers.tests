@@ -41,10 +41,10 @@ pub fn import_lines(lines: [Str]) -> CommandResult {
   run_command("import site -", input: "{header}\n{lines.map(line => "{line}\n").join("")}")
 }
 
-// Holds the lock on a region or a slot for a second, as a slow importer would.
-pub fn hold_lock(folder: Path) {
+// Holds the lock on a region or a slot, as a slow importer would.
+pub fn hold_lock(folder: Path, time: Duration = 1s) {
   main_host().run_function(() => {
     _lock = io.lock("{folder}/")
-    _ = tasks.sleep(1s)
+    _ = tasks.sleep(time)
   })
 }

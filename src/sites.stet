@@ -94,6 +94,11 @@ pub fn Site.durable_row(self, region: Region) -> Row {
       and result.tally == page.total
   }
 
+  // A sync before the read could miss a version that came in between.
+  claim if succeeds {
+    after Site.latest returned _ { io.sync(@folder_of(region)) returned _ }
+  }
+
   row = @latest(region).row()
   @make_durable(region)
   row
@@ -107,14 +112,32 @@ pub unique type Turn { pub readonly page: Page, site: Site, lock: io.Lock }
 
 // Waits for an flock on the region's folder, which the kernel releases if its holder dies.
 pub fn Site.take_turn(self, region: Region) -> Turn {
-  lock = io.lock("{@folder_of(region)}/")
+  // The page is only read once nobody else can replace it, however long that takes.
+  claim before Site.latest(_, _) { io.lock(@lock_of(region), forever, false) returned _ }
+  claim if succeeds {
+    last Site.latest returned page and identical(result.page, page)
+  }
+
+  lock = io.lock(@lock_of(region))
   Turn { page: @latest(region), site: self, lock }
 }
 
 pub fn Turn.publish(take self, next: Page) {
   proved require follows(@page, next)
+  claim if succeeds {
+    io.save(@site.latest_file(@page.region), json.encode(next), true) returned _
+  }
 
   // The old page is put away first, so a version that has been named can always be read.
+  claim before io.save(file, _, _) {
+    file == @site.version_file(@page.region, @page.version)
+      or io.save(
+        @site.version_file(@page.region, @page.version),
+        json.encode(@page),
+        true,
+      ) returned _
+  }
+
   io.save(@site.version_file(@page.region, @page.version), json.encode(@page))
   io.save(@site.latest_file(@page.region), json.encode(next))
   @site.mark_waiting(@page.region)
@@ -154,6 +177,9 @@ fn Site.latest_file(self, region: Region) -> Path { "{@folder_of(region)}/page.j
 fn Site.version_file(self, region: Region, version: Version) -> Path {
   "{@folder_of(region)}/version-{version}.json"
 }
+
+// With the slash, a missing folder is a failure, and isn't made as a file.
+fn Site.lock_of(self, region: Region) -> Path { "{@folder_of(region)}/" }
 
 fn Site.waiting_folder(self, region: Region) -> Path { "{@folder_of(region)}/waiting" }
 
