@@ -2,9 +2,9 @@
 import sim
 import tasks
 import server/scenarios {
-  CommandResult, kill, power_loss, read_file, run_command, wait, write_file,
+  CommandResult, kill, power_loss, read_file, run_command, start_command, wait, write_file,
 }
-import ./helpers { expect_settled, hold_lock, import_lines, with_election }
+import ./helpers { expect_settled, header, hold_lock, import_lines, with_election }
 
 const two_reports: [Str] = ["Ohio,Dayton,North,1,final,7,2", "Utah,Provo,West,1,final,1,3"]
 
@@ -228,4 +228,56 @@ test "recover waits for an importer that's alive, and leaves its change to it" w
     expect imported.stdout == "2 applied, 0 repeated, 0 outdated, 0 conflicting\n"
     expect recovered == CommandResult {}
   })
+}
+
+test "recover finishes a dead importer's change before it waits for a live one" with scenarios {
+  with_election(() => {
+    abandon("0", `{"changes":[]}`)
+    abandon("1", utah_entry)
+    _ = tasks.all(
+      () => hold_lock("site/journal/0", 5m),
+      () => {
+        wait(500ms)
+        recovery = start_command("recover site")
+        expect recovery.wait_for_exit(4m) is none
+        expect run_command("show site").stdout.contains("Bo leads by 2, with 350 outstanding")
+        expect recovery.wait_for_exit(2m) == 0
+      },
+    )
+
+    expect_settled()
+  })
+}
+
+test "an importer never takes the slot of one that has just died" with scenarios {
+  set_time_limit(10m)
+  run_as_written()
+  with_election(() => {
+    operation = each(1..=200)
+    (imported, died) = sim.pause_at_file_operation(
+      operation,
+      1m,
+      () => import_lines(two_reports[..1]),
+      _ => die_below_utah(),
+    )
+
+    if operation == 200 { expect died is none }  // So no operation was left out.
+    if died is none { die_below_utah() }
+    expect imported.exit_code == 0
+    expect run_command("recover site").exit_code == 0
+    expect run_command("show site").stdout.contains("Ada leads by 3, with 250 outstanding")
+    expect_settled()
+  })
+}
+
+// Kills an importer whose report has got as far as its town.
+fn die_below_utah() {
+  _ = tasks.all(
+    () => hold_lock("site/nation/regions/Utah"),
+    () => {
+      importer = start_command("import site -", piped_input: "{header}\n{two_reports[1]}\n")
+      wait(500ms)
+      importer.signal(:kill)
+    },
+  )
 }
