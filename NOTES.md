@@ -35,8 +35,8 @@
   again. One that fails later, even on a full disk, is finished by the next `import` or `recover`. Until
   then, regions may be ahead of their parents, which `audit` counts as climbing.
 - A file's reports needn't appear together, since another importer may carry some of them up sooner.
-- An import finishes abandoned changes before its own. If it can't, it says so and goes on, and its exit
-  code is only about its own reports.
+- An import finishes abandoned changes before its own. If it can't, even because their slot is closed to its
+  user, it says so and goes on, and its exit code is only about its own reports.
 - A dead importer's conflicts are reported by whoever finishes its change, and make `recover` exit with 4.
   After a death a conflict may be reported twice.
 - An importer that's suspended while it holds a lock holds up other importers until it resumes or is killed.

@@ -25,28 +25,42 @@ pub fn record(site: Site, changes: [Change]) -> Entry {
   // Its sync also keeps the tree's own name, which an init that was killed may not have synced.
   io.make_folders(journal_folder(site))
 
+  earlier_slots = slots(site)
   var number = 0
   loop {
     slot = "{number}"
     number += 1
-    io.make_folders(slot_folder(site, slot), durable: false)
-    lock = try_lock(site, slot, wait: 0s) else continue
-    if io.exists(entry_file(site, slot)) { continue }
 
+    // Another user's slot may be closed to this one. If a new one is too, so would the next be.
+    free = lock_if_free(site, slot) catch e {
+      if e.reason is :denied and earlier_slots.has(slot) { continue }
+      fail e
+    }
+
+    lock = take free else continue
     io.sync(journal_folder(site))
     io.save(entry_file(site, slot), json.encode(Saved { changes }))
     return Entry { changes, site, slot, lock }
   }
 }
 
-// Returns the slots that hold changes, whether their importers are dead or alive.
-pub fn unfinished_slots(site: Site) -> List<Text> {
-  slots = io.list_names(journal_folder(site)) catch io.Error { reason: :missing, .. } { return [] }
-  slots.filter(slot => io.exists(entry_file(site, slot)))
+// Returns none if the slot is in use, or holds changes that were abandoned.
+fn lock_if_free(site: Site, slot: Str) -> io.Lock? {
+  io.make_folders(slot_folder(site, slot), durable: false)
+  lock = try try_lock(site, slot, wait: 0s)
+  if is_unfinished(site, slot) { none } else { lock }
 }
+
+pub fn slots(site: Site) -> List<Text> {
+  io.list_names(journal_folder(site)) catch io.Error { reason: :missing, .. } { [] }
+}
+
+// Whether the slot holds changes. Their importer may be dead or alive.
+pub fn is_unfinished(site: Site, slot: Str) -> Bool { io.exists(entry_file(site, slot)) }
 
 // Returns none if the slot's changes have been finished, or it's still locked after `wait`.
 pub fn adopt(site: Site, slot: Str, wait: Duration) -> Entry? {
+  if not is_unfinished(site, slot) { return none }
   lock = try try_lock(site, slot, wait)
   bytes = io.read(entry_file(site, slot)) catch io.Error { reason: :missing, .. } { return none }
   saved = json.decode_saved<Saved>(bytes) catch e {

@@ -2,7 +2,8 @@
 import sim
 import tasks
 import server/scenarios {
-  CommandResult, kill, power_loss, read_file, run_command, start_command, wait, write_file,
+  CommandResult, kill, main_host, power_loss, read_file, run_command, start_command, wait,
+  write_file,
 }
 import ./helpers { expect_settled, header, hold_lock, import_lines, with_election }
 
@@ -36,6 +37,56 @@ test "a damaged entry is kept and reported, and holds nobody up" with scenarios 
     expect imported.stderr.starts_with("totals: can't finish the change in journal/0: ")
     expect read_file("site/journal/0/changes.json") == "\{"
     expect run_command("show site").stdout.contains("Ada leads by 3, with 250 outstanding")
+  })
+}
+
+fn set_denied(take paths: List<Text>) {
+  main_host().edit_disk(disk => { disk.denied = paths })
+}
+
+test "an entry that can't be opened is kept and reported, and holds nobody up" with scenarios {
+  slot = each("0", "1")
+  denied = "site/journal/{slot}{each("", "/changes.json")}"
+  with_election(() => {
+    abandon(slot, `{"changes":[]}`)
+    abandon("2", utah_entry)
+    set_denied([denied])
+    complaint = "totals: can't finish the change in journal/{slot}: "
+    recovered = run_command("recover site")
+    expect recovered.exit_code == 3 and recovered.stderr.starts_with(complaint)
+    imported = import_lines(["Ohio,Dayton,North,1,final,7,2"])
+    expect imported.exit_code == 0 and imported.stderr.starts_with(complaint)
+    expect run_command("show site").stdout.contains("Ada leads by 3, with 250 outstanding")
+
+    set_denied([])
+    expect run_command("recover site").stderr.starts_with("totals: finished an abandoned change")
+    expect_settled()
+  })
+}
+
+test "a journal that can't be read isn't taken for an empty one" with scenarios {
+  with_election(() => {
+    abandon("0", utah_entry)
+    set_denied(["site/journal"])
+    expect run_command(each("recover site", "audit site"))
+      == CommandResult { exit_code: 3, stderr: "totals: site/journal: access is denied\n" }
+  })
+}
+
+test "whatever fails, recover only succeeds if the change is finished" with scenarios {
+  set_time_limit(10m)
+  with_election(() => {
+    abandon("0", utah_entry)
+    recovered = simulate(() => run_command("recover site"))
+    if recovered.exit_code != 0 { expect run_command("recover site").exit_code == 0 }
+    power_loss()
+    shown = run_command("show site")
+    expect shown.stdout.contains("Bo leads by 2, with 350 outstanding")
+
+    // The power cut can bring back an entry whose removal wasn't synced. It's then only a repeat.
+    expect run_command("recover site").exit_code == 0
+    expect run_command("show site") == shown
+    expect_settled()
   })
 }
 

@@ -154,7 +154,7 @@ fn recover(site: Site) -> u8 {
 // Waits up to `wait` for each importer that's still alive, and returns the exit code.
 fn finish_abandoned(site: Site, wait: Duration) -> u8 {
   var exit_code: u8 = 0
-  for slot in journal.unfinished_slots(site) {
+  for slot in journal.slots(site) {
     code = finish_slot(site, slot, wait) catch failure {
       reason = match failure {
         Damaged(e) => e.message
@@ -249,8 +249,9 @@ fn audit(site: Site) -> u8 {
   claim never uses files except [files.read]
 
   counts = audits.audit(site)
-  unfinished =
-    journal.unfinished_slots(site).size.with_noun("unfinished import", "unfinished imports")
+  unfinished = journal.slots(site)
+    .count(slot => journal.is_unfinished(site, slot))
+    .with_noun("unfinished import", "unfinished imports")
   checked = "{counts.regions} regions and {counts.versions} versions"
   Console.print("{checked} add up, with {counts.climbing} climbing and {unfinished}")
   0
