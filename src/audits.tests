@@ -1,5 +1,7 @@
-import server/scenarios { CommandResult, read_file, remove_file, run_command, write_file }
-import ./helpers { import_lines, with_election }
+import system
+import tasks
+import server/scenarios { CommandResult, read_file, remove_file, run_command, wait, write_file }
+import ./helpers { hold_lock, import_lines, with_election }
 
 const provo = "site/nation/regions/Utah/regions/Provo"
 
@@ -25,6 +27,36 @@ test "a sound site passes" with scenarios {
   })
 }
 
+// The other tests rely on these counts to say that a site has settled.
+test "a change that's on its way is counted" with scenarios {
+  (held, counts) = each(
+    (provo, "11 versions add up, with 1 climbing"),
+    ("site/nation", "13 versions add up, with 1 climbing"),
+  )
+  with_election(() => {
+    _ = tasks.all(
+      () => hold_lock(system.any_path(held)),
+      () => import_lines(["Utah,Provo,West,1,final,7,2"]),
+      () => {
+        wait(500ms)
+        expect run_command("audit site").stdout
+          == "10 regions and {counts} and 1 unfinished import\n"
+      },
+    )
+  })
+}
+
+test "a page that leaves out a child is found" with scenarios {
+  with_corrected_report(() => {
+    write_file(
+      "{provo}/version-0.json",
+      `{"region":{"names":["Utah","Provo"]},"version":0,"candidates":["Ada","Bo"],`
+        + `"total":{"electorate":0,"outstanding":0,"votes":[0,0]},"rows":{}}`,
+    )
+    expect_fault("version 0 of Utah/Provo doesn't have a row for each child")
+  })
+}
+
 test "a page that adds up, but not to what it names, is found" with scenarios {
   with_corrected_report(() => {
     write_file(
@@ -39,10 +71,10 @@ test "a page that adds up, but not to what it names, is found" with scenarios {
   })
 }
 
-test "a revision that went back is found" with scenarios {
+test "a revision that went back or stood still is found" with scenarios {
   with_corrected_report(() => {
     file = "{provo}/regions/West/page.json"
-    write_file(file, contents(file).replace(`"revision":2`, `"revision":0`))
+    write_file(file, contents(file).replace(`"revision":2`, `"revision":` + each("0", "1")))
     expect_fault("version 2 of Utah/Provo/West has no higher revision than the version before it")
   })
 }

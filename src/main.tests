@@ -54,6 +54,14 @@ test "whatever fails, init leaves the whole election or none" with scenarios {
   })
 }
 
+test "init keeps nothing of an earlier one that was killed" with scenarios {
+  with_map(() => {
+    write_file("site/.nation-draft/regions/Iowa/page.json", "")
+    expect run_command(init_command).exit_code == 0
+    expect run_command("show site Iowa") == refusal("Iowa isn't on the map")
+  })
+}
+
 test "show prints any region's table" with scenarios {
   with_election(() => {
     expect run_command("show site").stdout == """
@@ -177,6 +185,23 @@ test "one bad line refuses the whole file" with scenarios {
   )
   with_election(() => {
     expect import_lines(["Utah,Provo,West,1,final,7,2", line]) == refusal("line 3: {message}")
+    expect run_command("show site Utah/Provo/West").stdout.contains("version 0")
+  })
+}
+
+test "a file that isn't a whole sheet of reports is refused" with scenarios {
+  good = "Utah,Provo,West,1,final,7,2"
+  (input, message) = each(
+    (concat(["{header}\n{good}"]), "the input doesn't end with a newline, so it may be cut short"),
+    (concat(["{header},Cy\n{good},5\n"]), "the columns have to be {header}"),
+    (concat(["{header}\n{good}\n", [0xff], "\n"]), "the input isn't UTF-8"),
+    (
+      concat(["{header}\n{good}\n{good},5\n"]),
+      "a row has a different number of cells than the header, on line 3",
+    ),
+  )
+  with_election(() => {
+    expect run_command("import site -", input: input) == refusal(message)
     expect run_command("show site Utah/Provo/West").stdout.contains("version 0")
   })
 }
