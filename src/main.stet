@@ -8,7 +8,7 @@ import ./failures { Damaged, Refused }
 import ./journal
 import ./maps
 import ./pages { Page, Version }
-import ./regions { Name, Region, name_rule, nation }
+import ./regions { Name, Region, is_printable, name_rule, nation }
 import ./reports { Outcome }
 import ./sites { Site }
 import ./views
@@ -114,7 +114,8 @@ fn candidate_names(words: [Text]) -> List<Name> {
       fail Refused { message: "two columns would be named {word}" }
     }
 
-    Name.of(word) else fail Refused { message: "a candidate's name has to be {name_rule}" }
+    if Name.of(word) is some(name) and is_printable(name) { return name }
+    fail Refused { message: "a candidate's name has to be {name_rule}" }
   })
 }
 

@@ -20,6 +20,7 @@ test "init refuses a bad map" with scenarios {
     ("", "the map has no polling places"),
     ("a,b,c,1\na,b,c,2\n", "line 3: a/b/c is listed twice"),
     ("a,..,c,1\n", "line 2: town has to be {name_rule}"),
+    ("a,b,c\u{9b}2J,1\n", "line 2: place has to be {name_rule}"),
     ("a,b,c,-1\n", "line 2: electorate has to be a whole number from 0 to 1,000,000,000,000,000"),
     ("a,b,c,1000000000000000\nd,e,f,1\n", "Nation has more than 1,000,000,000,000,000 voters"),
     ("a,b,c,10", "the input doesn't end with a newline, so it may be cut short"),
@@ -36,6 +37,8 @@ test "init refuses bad candidates" with scenarios {
     expect run_command("init site map.csv") == refusal("name each candidate with --candidate")
     expect run_command("init site map.csv -c Bo -c Bo") == refusal("two columns would be named Bo")
     expect run_command("init site map.csv -c town") == refusal("two columns would be named town")
+    expect run_command("init site map.csv -c {each("a/b", "a\u{85}b")}")
+      == refusal("a candidate's name has to be {name_rule}")
   })
 }
 

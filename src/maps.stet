@@ -1,7 +1,7 @@
 // Turns a list of polling places into the first page of every region.
 import ./failures { Refused }
 import ./pages { Page, Row }
-import ./regions { Name, Region }
+import ./regions { Name, Region, is_printable, name_rule }
 import ./sheets
 import ./tallies { Count, max_count }
 
@@ -20,6 +20,10 @@ fn place_pages(map: Str, candidates: [Name]) -> List<Page> {
   var seen = Set<Region>()
   sheets.read(map, sheets.place_columns + ["electorate"], line => {
     place = line.place()
+    if place.names.find_where(name => not is_printable(name)) is some(at) {
+      fail line.refusal("{sheets.place_columns[at]} has to be {name_rule}")
+    }
+
     if not seen.add(place) { fail line.refusal("{place.title()} is listed twice") }
     Page.for_place(place, candidates, line.count("electorate"))
   })

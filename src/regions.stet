@@ -15,6 +15,10 @@ fn is_name(text: Str) -> Bool {
     and text.bytes.all(byte => byte != '/' and byte >= ' ' and byte != 0x7f)
 }
 
+// A Name lets in the control characters above ASCII, and a site may already have saved one. A new
+// site's names have to pass this too.
+pub fn is_printable(name: Name) -> Bool { not name.has_controls() }
+
 const place_depth = 3
 
 // The names that lead down to a region. The nation has none, and a polling place has three.
