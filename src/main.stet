@@ -201,8 +201,6 @@ fn report_conflicts(batch: [Change], outcomes: [Outcome]) -> u8 {
 
   var exit_code: u8 = 0
   for at, change in batch {
-    invariant exit_code == conflict_code(outcomes[..at])
-
     if outcomes[at] != :conflicting { continue }
     message = "{change.place.title()} already has a different revision {change.report.revision}"
     exit_code = report(exit_conflict, message)

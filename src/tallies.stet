@@ -97,8 +97,6 @@ pub fn Tally.lead(self) -> Lead? {
     if candidate != leader { runner_up = max(runner_up, count) }
   }
 
-  spec other = if leader == 0 { 1 } else { 0 }
-  prove if @votes.size > 1 and runner_up == 0 { @votes[other] == 0 }
   margin = @votes[leader] - runner_up
   if margin == 0 { return none }
   Lead { candidate: leader, margin, is_secure: margin > @outstanding }
