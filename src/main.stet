@@ -172,6 +172,10 @@ fn finish_abandoned(site: Site, wait: Duration) -> u8 {
 }
 
 fn finish_slot(site: Site, slot: Str, wait: Duration) -> u8 {
+  claim if succeeds {
+    journal.adopt returned none or journal.Entry.carry returned _
+  }
+
   // A dead importer can't report its own conflicts, so whoever finishes its change does.
   claim if succeeds {
     every journal.Entry.carry(_) returned outcomes { result == conflict_code(outcomes) }

@@ -104,7 +104,11 @@ pub fn Site.durable_row(self, region: Region) -> Row {
   row
 }
 
-pub fn Site.make_durable(self, region: Region) { io.sync(@folder_of(region)) }
+pub fn Site.make_durable(self, region: Region) {
+  claim if succeeds { io.sync(@folder_of(region)) returned _ }
+
+  io.sync(@folder_of(region))
+}
 
 // The right to publish a region's next version. `page` stays its latest for as long as this is
 // held.
