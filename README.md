@@ -68,22 +68,42 @@ for every place, the site took 830 MB.
 ## What's proved, and what isn't
 
 **Proved:**
+- Each candidate's count in a report is the number in the column with their name, and its revision and
+  status are those of its line. A file that's refused changes nothing.
 - Every page's total is the sum of its rows, for each candidate, the outstanding votes and the electorate.
   A polling place's total is its report. No page counts more votes than it has voters.
-- A page is only published as the next version of the one that it replaces, with a higher revision at a
-  polling place, and with no row going back to an older version. A newer report or row that fits is always
-  taken, and one that a page already has makes no new version.
-- Each row that a parent absorbs is the version and total of a page that was read for that child.
-- A lead is secure just when it exceeds the outstanding votes. However those fall, nobody catches up with
-  a secure leader.
-- Pages are only published while a journal entry is being finished, and an entry is only removed once
-  its climb has returned.
+- A page is only published as the next version of the one that it replaces, with the same electorate and
+  children, a higher revision at a polling place, and no row going back to an older version. A newer report
+  or row that fits is always taken, and one that a page already has makes no new version.
+- An importer asks for a region's lock, and gets it, before it reads the page that it will replace. It saves
+  that page as an old version before it saves the new one. Each row that a parent absorbs is the version
+  and total of a page that was read for that child, whose folder was then synced.
+- An import only succeeds once each of its reports has been offered to its place, and then that place to
+  its town, the town to its state and the state to the nation, in that order and whoever took their marks.
+  Whatever was new is published, and last the nation's folder is synced.
+- Pages are only published while a journal entry is being carried. An entry is only removed after its
+  climb has returned and its reports have been checked for conflicts. An import that gets to its end exits
+  with 4 just when one of its own reports has the revision of a different one that its place holds.
+- The lead that's worked out for readers names the candidate with the most votes, and its margin is their
+  gap to the nearest rival. It's secure just when that exceeds the outstanding votes. However those fall,
+  nobody catches up with a secure leader.
+- `show` and `audit` only read files. They take no lock and never sleep.
 
-**Checked at run time:** a page is checked against the first of those rules whenever it's read, and
-`show --depth` and `audit` check each row against the child's version on disk.
+**Where the proofs stop:** each is about one process, and the calls that it makes. They don't say what
+flock, a rename or a sync does, which file a region's page is kept in, or what other importers do meanwhile.
+They begin at the cells that the CSV reader gives, and end before anything is printed.
 
-**Only tested:** that the locks keep importers apart, that a climb reaches the nation, that named versions
-stay on disk, and so that a dead importer's change is applied exactly once. Simulations kill the program,
-cut the power and fail the disk at its file operations, and compare it with a plain model.
-test/election_night.py does the killing with real processes. Reading CSV, the first pages' rows and the
-printed tables are only tested too.
+**Checked at run time:** a page is checked to add up whenever it's read, and `show --depth` and `audit`
+check each row against the child's version on disk.
+
+**Only tested:**
+- That the locks keep importers apart, that the journal outlasts a kill or a power cut, and that named
+  versions stay on disk. So it's only tested that a dead importer's change is applied exactly once, that a
+  successful import's reports stay in the nation's page, and that a reader never gets half a page.
+  Simulations kill or pause the program, cut the power and fail the disk at its file operations.
+  test/election_night.py does the killing with real processes.
+- Reading CSV, the rules for names, the first pages' rows, the printed tables and JSON, the messages about
+  conflicts, the exit code of `recover`, and what `audit` finds and counts.
+
+src/model.tests compares every region with a plain model, for three candidates, with conflicts, with deaths,
+and with several importers at once.
