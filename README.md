@@ -69,7 +69,7 @@ for every place, the site took 830 MB.
 
 **Proved:**
 - Each candidate's count in a report is the number in the column with their name, and its revision and
-  status are those of its line. A file that's refused changes nothing.
+  status are those of its line. A file of reports that's refused changes nothing.
 - Every page's total is the sum of its rows, for each candidate, the outstanding votes and the electorate.
   A polling place's total is its report. No page counts more votes than it has voters.
 - A page is only published as the next version of the one that it replaces, with the same electorate and
@@ -82,8 +82,8 @@ for every place, the site took 830 MB.
   its town, the town to its state and the state to the nation, in that order and whoever took their marks.
   Whatever was new is published, and last the nation's folder is synced.
 - Pages are only published while a journal entry is being carried. An entry is only removed after its
-  climb has returned and its reports have been checked for conflicts. An import that gets to its end exits
-  with 4 just when one of its own reports has the revision of a different one that its place holds.
+  climb has returned and its reports have been checked for conflicts. An import that gets to its end works
+  out an exit code of 4 just when one of its own reports met a different one of the same revision.
 - The lead that's worked out for readers names the candidate with the most votes, and its margin is their
   gap to the nearest rival. It's secure just when that exceeds the outstanding votes. However those fall,
   nobody catches up with a secure leader.
@@ -91,7 +91,7 @@ for every place, the site took 830 MB.
 
 **Where the proofs stop:** each is about one process, and the calls that it makes. They don't say what
 flock, a rename or a sync does, which file a region's page is kept in, or what other importers do meanwhile.
-They begin at the cells that the CSV reader gives, and end before anything is printed.
+They begin at the cells that the CSV reader gives, and end before anything is printed or the program exits.
 
 **Checked at run time:** a page is checked to add up whenever it's read, and `show --depth` and `audit`
 check each row against the child's version on disk.
@@ -102,8 +102,9 @@ check each row against the child's version on disk.
   successful import's reports stay in the nation's page, and that a reader never gets half a page.
   Simulations kill or pause the program, cut the power and fail the disk at its file operations.
   test/election_night.py does the killing with real processes.
-- Reading CSV, the rules for names, the first pages' rows, the printed tables and JSON, the messages about
-  conflicts, the exit code of `recover`, and what `audit` finds and counts.
+- Reading CSV, that each line's report goes to that line's place, the rules for names, the first pages' rows,
+  the printed tables and JSON, the messages about conflicts, the exit code of `recover`, and what `audit`
+  finds and counts.
 
 src/model.tests compares every region with a plain model, for three candidates, with conflicts, with deaths,
 and with several importers at once.

@@ -17,6 +17,12 @@ pub fn read(site: Site, text: Str) -> List<Change> {
     any Site.latest returned page { page.region.names.is_empty() and page.candidates == names }
   }
 
+  claim if succeeds {
+    every change in result {
+      any parse_report(_, _) returned report { report == change.report }
+    }
+  }
+
   candidates = site.latest(nation()).candidates
   var towns = Map<Region, Page?>()
   sheets.read(text, fixed_columns + candidates.map(name => Text(name)), line => {
