@@ -1,7 +1,7 @@
 // A small election, for the tests that run the real main on a simulated machine.
 import io
 import tasks
-import server/scenarios { CommandResult, main_host, run_command }
+import server/scenarios { CommandResult, main_host, run_command, write_file }
 import ./main
 
 const map = """
@@ -48,3 +48,10 @@ pub fn hold_lock(folder: Path, time: Duration = 1s) {
     _ = tasks.sleep(time)
   })
 }
+
+pub fn abandon(slot: Str, contents: Str) {
+  write_file("site/journal/{slot}/changes.json", contents)
+}
+
+pub const utah_entry = `{"changes":[{"place":{"names":["Utah","Provo","West"]},`
+  + `"report":{"revision":1,"status":"final","votes":[1,3]}}]}`

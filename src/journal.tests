@@ -3,16 +3,12 @@ import sim
 import tasks
 import server/scenarios {
   CommandResult, kill, main_host, power_loss, read_file, run_command, start_command, wait,
-  write_file,
 }
-import ./helpers { expect_settled, header, hold_lock, import_lines, with_election }
+import ./helpers {
+  abandon, expect_settled, header, hold_lock, import_lines, utah_entry, with_election,
+}
 
 const two_reports: [Str] = ["Ohio,Dayton,North,1,final,7,2", "Utah,Provo,West,1,final,1,3"]
-
-fn abandon(slot: Str, contents: Str) { write_file("site/journal/{slot}/changes.json", contents) }
-
-const utah_entry = `{"changes":[{"place":{"names":["Utah","Provo","West"]},`
-  + `"report":{"revision":1,"status":"final","votes":[1,3]}}]}`
 
 test "the next importer finishes an abandoned change, once" with scenarios {
   with_election(() => {
