@@ -1,4 +1,6 @@
 // The command line: each command, what it prints and its exit code.
+must only panic explicitly
+
 import cli
 import io
 import system
