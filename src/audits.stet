@@ -32,11 +32,11 @@ fn audit_region(site: Site, region: Region, edit counts: Audit) -> List<Tally> {
     check_rows(page, child_totals)
     if previous is some(earlier) { check_order(earlier, page) }
     totals.push(page.total)
+    counts.versions += 1
     previous = page
   }
 
   counts.regions += 1
-  counts.versions += totals.size
   totals
 }
 
@@ -57,7 +57,8 @@ fn check_order(earlier: Page, page: Page) {
   }
 
   for name, row in page.rows {
-    if row.version < earlier.rows[name].version { fail fault(page, "went back to an older {name}") }
+    held = earlier.rows.get(name) else panic("both versions have a row for each child")
+    if row.version < held.version { fail fault(page, "went back to an older {name}") }
   }
 }
 

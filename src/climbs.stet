@@ -101,6 +101,8 @@ fn by_parent(regions: [Region]) -> Map<Region, Set<Name>> {
 }
 
 fn deliver(site: Site, place: Region, report: Report) -> Outcome {
+  require place.is_place()
+
   // The outcome is judged against the page that was read under the lock, and it's only called
   // applied if it was published.
   claim if succeeds {
@@ -125,6 +127,8 @@ fn deliver(site: Site, place: Region, report: Report) -> Outcome {
 
 // Brings these children up to date in their parent's page, along with any others that are waiting.
 fn absorb(site: Site, parent: Region, children: Set<Name>) {
+  require not parent.is_place()
+
   // Each row is what was read from the child that it's filed under.
   claim before Page.with_rows(_, arrivals) {
     every name, row in arrivals {

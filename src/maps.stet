@@ -32,6 +32,8 @@ fn place_pages(map: Str, candidates: [Name]) -> List<Page> {
 fn parent_pages(children: [Page], candidates: [Name]) -> List<Page> {
   var families = Map<Region, Map<Name, Row>>()
   for child in children {
+    invariant every region, _ in families { not region.is_place() }
+
     (parent, name) = child.region.parent_and_name() else continue
     families.get_or_insert(parent, Map()).put(name, child.row())
   }

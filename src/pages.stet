@@ -62,10 +62,13 @@ pub fn Page.for_parent(region: Region, candidates: [Name], take rows: Map<Name, 
 
 pub fn Page.row(self) -> Row { Row { version: @version, tally: @total } }
 
+// Only damage can make this false.
+pub fn Page.has_next_version(self) -> Bool { @version < Int.max_value() }
+
 // Returns the next version of a polling place's page, or none if it has this revision or a later
 // one.
 pub fn Page.with_report(self, report: Report) -> Page? {
-  require @region.is_place()
+  require @region.is_place(), @has_next_version()
   claim fails == (report.votes.size != @candidates.size or report.votes.sum() > @total.electorate)
   claim if succeeds {
     match result {
@@ -83,7 +86,7 @@ pub fn Page.with_report(self, report: Report) -> Page? {
 // Returns the next version of a parent's page, or none if no arrival is newer than the row that it
 // has. A row is replaced and never added to, so it does no harm for one to arrive twice.
 pub fn Page.with_rows(self, arrivals: Map<Name, Row>) -> Page? {
-  require not @region.is_place()
+  require not @region.is_place(), @has_next_version()
   claim if every name, row in arrivals { fits(row, @rows.get(name)) } { succeeds }
   claim if succeeds {
     match result {

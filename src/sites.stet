@@ -122,8 +122,17 @@ pub fn Site.take_turn(self, region: Region) -> Turn {
     last Site.latest returned page and identical(result.page, page)
   }
 
+  claim if succeeds {
+    result.page.region == region and result.page.has_next_version()
+  }
+
   lock = io.lock(@lock_of(region))
-  Turn { page: @latest(region), site: self, lock }
+  page = @latest(region)
+  if not page.has_next_version() {
+    fail Damaged { message: "{region.title()} has run out of versions" }
+  }
+
+  Turn { page, site: self, lock }
 }
 
 pub fn Turn.publish(take self, next: Page) {

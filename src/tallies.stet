@@ -64,7 +64,7 @@ spec fn is_sum(total: Tally, parts: [Tally]) -> Bool {
 }
 
 fn Tally.plus(self, other: Tally) -> Tally {
-  require other.votes.size == @votes.size
+  require other.votes.size == @votes.size, @electorate + other.electorate <= max_count
 
   var votes = List<Count>()
   for at, count in @votes { votes.push(count + other.votes[at]) }
