@@ -1,5 +1,6 @@
 // A small election, for the tests that run the real main on a simulated machine.
 import io
+import system
 import tasks
 import server/scenarios { CommandResult, main_host, run_command, write_file }
 import ./main
@@ -47,6 +48,10 @@ pub fn hold_lock(folder: Path, time: Duration = 1s) {
     _lock = io.lock("{folder}/")
     _ = tasks.sleep(time)
   })
+}
+
+pub fn remove_tree(folder: Str) {
+  main_host().run_function(() => io.remove_tree(system.any_path(folder)))
 }
 
 pub fn abandon(slot: Str, contents: Str) {
