@@ -5,7 +5,7 @@ import tasks
 import server/scenarios {
   HostProcess, power_loss, read_file, run_command, start_command, wait, write_file,
 }
-import ./helpers { expect_settled, header, hold_lock, import_lines, with_election }
+import ./helpers { expect_settled, header, hold_lock, import_lines, nation_votes, with_election }
 
 test "whoever gets a level first absorbs the others, and readers don't wait" with scenarios {
   lines = [
@@ -110,12 +110,6 @@ test "an importer arrives even if the one that took its mark is killed" with sce
     expect nation_votes() == "7,9" or (not has_begun and nation_votes() == "0,9")
     expect_settled()
   })
-}
-
-// The nation's total comes before its rows.
-fn nation_votes() -> Text {
-  shown = run_command("show site --json").stdout
-  (shown.cut_text(`"votes":[`).1 else panic("a page has votes")).cut(']').0
 }
 
 test "an importer waits for a region's lock, however long it's held" with scenarios {

@@ -1,9 +1,13 @@
 // Sites whose files aren't as this program left them.
-import server/scenarios { CommandResult, read_file, run_command, write_file }
-import ./helpers { abandon, import_lines, remove_tree, utah_entry, with_election }
+import server/scenarios { CommandResult, read_file, remove_file, run_command, write_file }
+import ./helpers { abandon, import_lines, nation_votes, remove_tree, utah_entry, with_election }
 
 fn folder_of(region: Str) -> Text {
-  "site/nation{region.split('/').map(name => "/regions/{name}").join("")}"
+  if region == "" {
+    "site/nation"
+  } else {
+    "site/nation/regions/{region.replace("/", "/regions/")}"
+  }
 }
 
 fn edit_file(file: Str, change: fn(Str) -> Text) {
@@ -35,5 +39,47 @@ test "a town whose folder is lost is damage, and not a mistake in the input" wit
 
     expect import_lines(["Utah,Provo,West,1,final,7,2"]) == lost
     expect run_command("show site Utah/Provo") == lost
+  })
+}
+
+type Damage = garbled | lost_page | lost_folder
+
+fn Damage.inflict(self, region: Str) {
+  file = "{folder_of(region)}/page.json"
+  match self {
+    :garbled => write_file(file, "\{")
+    :lost_page => remove_file(file)
+    :lost_folder => remove_tree(folder_of(region))
+  }
+}
+
+const places: [Str] = [
+  "Ohio/Dayton/North", "Ohio/Dayton/South", "Ohio/Akron/East", "Utah/Provo/West",
+]
+
+fn line_for(place: Str, revision: Int) -> Text {
+  "{place.replace("/", ",")},{revision},final,{revision},0"
+}
+
+test "damage fails just the imports that have to pass it, as damage" with scenarios {
+  set_time_limit(10m)
+  run_as_written()
+  damage = each(Damage.all)
+  region = each("Ohio", "Ohio/Dayton", "Ohio/Dayton/North")
+  place = each(places)
+  with_election(() => {
+    for reported in places { expect import_lines([line_for(reported, 5)]).exit_code == 0 }
+    damage.inflict(region)
+    imported = import_lines([line_for(place, 6)])
+    if place.starts_with(region) {
+      expect imported.exit_code == 3
+      expect nation_votes() == "20,0"
+    } else {
+      expect imported.exit_code == 0
+      expect nation_votes() == "21,0"
+    }
+
+    expect run_command("show site {region}").exit_code == 3
+    expect run_command("audit site").exit_code == 3
   })
 }

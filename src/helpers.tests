@@ -36,6 +36,12 @@ pub fn expect_settled() {
   expect run_command("audit site").stdout.ends_with("with 0 climbing and 0 unfinished imports\n")
 }
 
+// The nation's total comes before its rows.
+pub fn nation_votes() -> Text {
+  shown = run_command("show site --json").stdout
+  (shown.cut_text(`"votes":[`).1 else panic("a page has votes")).cut(']').0
+}
+
 pub const header = "state,town,place,revision,status,Ada,Bo"
 
 pub fn import_lines(lines: [Str]) -> CommandResult {
