@@ -47,7 +47,12 @@ pub fn Site.open(folder: Path) -> Site {
 
 // Returns none if the map has no such region.
 pub fn Site.find(self, region: Region) -> Page? {
-  if io.exists(@folder_of(region)) { @latest(region) } else { none }
+  // A folder may have been lost, so only the parent's page can say that there never was one.
+  if not io.exists(@folder_of(region)) and region.parent_and_name() is some((parent, name)) {
+    if not (try @find(parent)).rows.has(name) { return none }
+  }
+
+  @latest(region)
 }
 
 // This needs no lock, since a page is replaced whole.
