@@ -10,9 +10,9 @@ fn folder_of(region: Str) -> Text {
   }
 }
 
-fn edit_file(file: Str, change: fn(Str) -> Text) {
-  write_file(file, change(read_file(file) else panic("{file} was published")))
-}
+fn contents(file: Str) -> Text { read_file(file) else panic("{file} was published") }
+
+fn edit_file(file: Str, change: fn(Str) -> Text) { write_file(file, change(contents(file))) }
 
 test "a page with no next version is damaged, and holds no other import up" with scenarios {
   region = each("Utah", "Utah/Provo/West")
@@ -82,4 +82,28 @@ test "damage fails just the imports that have to pass it, as damage" with scenar
     expect run_command("show site {region}").exit_code == 3
     expect run_command("audit site").exit_code == 3
   })
+}
+
+test "an import doesn't build on a page that has gone back" with scenarios {
+  north = "Ohio/Dayton/North"
+  revisions: List<Int> = each([6], [1, 2])
+  with_election(() => {
+    expect import_lines([line_for(north, 5)]).exit_code == 0
+    go_back_one_version(north)
+    lines = revisions.map(revision => line_for(north, revision))
+    expect import_lines(lines.map(line => line[..])) == CommandResult {
+      exit_code: 3,
+      stderr: "totals: {north} has no version 1 that matches its parent's row\n",
+    }
+
+    expect nation_votes() == "5,0"
+  })
+}
+
+// As if the region's page had been restored from a backup, and its parent's hadn't.
+fn go_back_one_version(region: Str) {
+  folder = folder_of(region)
+  var version = 0
+  while read_file("{folder}/version-{version + 1}.json") is not none { version += 1 }
+  write_file("{folder}/page.json", contents("{folder}/version-{version}.json"))
 }
