@@ -42,7 +42,7 @@ test "a town whose folder is lost is damage, and not a mistake in the input" wit
   })
 }
 
-type Damage = garbled | lost_page | lost_folder
+type Damage = garbled | lost_page | lost_folder | gone_back
 
 fn Damage.inflict(self, region: Str) {
   file = "{folder_of(region)}/page.json"
@@ -50,6 +50,7 @@ fn Damage.inflict(self, region: Str) {
     :garbled => write_file(file, "\{")
     :lost_page => remove_file(file)
     :lost_folder => remove_tree(folder_of(region))
+    :gone_back => go_back_one_version(region)
   }
 }
 
@@ -79,7 +80,8 @@ test "damage fails just the imports that have to pass it, as damage" with scenar
       expect nation_votes() == "21,0"
     }
 
-    expect run_command("show site {region}").exit_code == 3
+    expect run_command("show site {region}").exit_code == if damage == :gone_back { 0 } else { 3 }
+    expect run_command("show site --depth 3").exit_code == 3
     expect run_command("audit site").exit_code == 3
   })
 }
@@ -106,4 +108,21 @@ fn go_back_one_version(region: Str) {
   var version = 0
   while read_file("{folder}/version-{version + 1}.json") is not none { version += 1 }
   write_file("{folder}/page.json", contents("{folder}/version-{version}.json"))
+}
+
+test "recovery changes no page if the change has to pass a damaged one" with scenarios {
+  set_time_limit(10m)
+  run_as_written()
+  damage = each(Damage.all)
+  region = each("Utah", "Utah/Provo", "Utah/Provo/West")
+  with_election(() => {
+    expect import_lines([line_for("Utah/Provo/West", 0)]).exit_code == 0
+    damage.inflict(region)
+    place_file = "{folder_of("Utah/Provo/West")}/page.json"
+    before = read_file(place_file)
+    abandon("0", utah_entry)
+    expect run_command("recover site").exit_code == 3
+    expect read_file(place_file) == before and nation_votes() == "0,0"
+    expect read_file("site/journal/0/changes.json") == utah_entry
+  })
 }

@@ -87,6 +87,12 @@ pub fn Page.with_report(self, report: Report) -> Page? {
 // has. A row is replaced and never added to, so it does no harm for one to arrive twice.
 pub fn Page.with_rows(self, arrivals: Map<Name, Row>) -> Page? {
   require not @region.is_place(), @has_next_version()
+
+  // No arrival is ever left out.
+  claim if succeeds {
+    every name, row in arrivals { (result else self).rows.get(name) == row }
+  }
+
   claim if every name, row in arrivals { fits(row, @rows.get(name)) } { succeeds }
   claim if succeeds {
     match result {
