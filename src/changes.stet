@@ -1,5 +1,6 @@
 // Reads an importer's reports, and checks every one against the map before any is applied.
-import ./pages { Page }
+import ./failures { Damaged }
+import ./pictures { Picture }
 import ./regions { Name, Region, nation }
 import ./reports { Report, Revision, Status }
 import ./sheets { Line }
@@ -23,22 +24,30 @@ pub fn read(site: Site, text: Str) -> List<Change> {
     }
   }
 
-  candidates = site.latest(nation()).candidates
-  var towns = Map<Region, Page?>()
+  top = site.latest(nation())
+  candidates = top.candidates
+  var picture = Picture(site, top)
   sheets.read(text, fixed_columns + candidates.map(name => Text(name)), line => {
     change = Change { place: line.place(), report: parse_report(line, candidates) }
-    (town, name) = change.place.parent_and_name() else panic("a place is in a town")
-    if not towns.has(town) { towns[town] = site.find(town) }
-
-    row = towns[town]?.rows.get(name)
+    electorate = picture.electorate(change.place)
       else fail line.refusal("{change.place.title()} isn't on the map")
-    electorate = row.tally.electorate
     if change.report.tally(electorate) is none {
       fail line.refusal("{change.place.title()} has only {electorate.with_noun("voter", "voters")}")
     }
 
     change
   })
+}
+
+// Looks up the places of changes that were read earlier, since the site may have been damaged
+// meanwhile.
+pub fn check_places(site: Site, changes: [Change]) {
+  var picture = Picture(site, site.latest(nation()))
+  for change in changes {
+    if picture.electorate(change.place) is none {
+      fail Damaged { message: "{change.place.title()} isn't on the map" }
+    }
+  }
 }
 
 fn parse_report(line: Line, candidates: [Name]) -> Report {

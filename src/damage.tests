@@ -17,6 +17,8 @@ fn edit_file(file: Str, change: fn(Str) -> Text) { write_file(file, change(conte
 test "a page with no next version is damaged, and holds no other import up" with scenarios {
   region = each("Utah", "Utah/Provo/West")
   with_election(() => {
+    // The version that its parent names is still there, so nothing else is found first.
+    write_file("{folder_of(region)}/version-0.json", contents("{folder_of(region)}/page.json"))
     edit_file(
       "{folder_of(region)}/page.json",
       page => page.replace(`"version":0,"cand`, `"version":9223372036854775807,"cand`),

@@ -184,6 +184,7 @@ fn finish_slot(site: Site, slot: Str, wait: Duration) -> u8 {
   }
 
   entry = journal.adopt(site, slot, wait) else return 0
+  changes.check_places(site, entry.changes)
   outcomes = entry.carry()
   Log.line("totals: finished an abandoned change: {system.unquoted_line(summary(outcomes))}")
   exit_code = report_conflicts(entry.changes, outcomes)

@@ -43,7 +43,8 @@ pub type Page {
 
 pub Page is Json { is_saved = true }
 
-// A report or a row can't be of this region, since its electorate or its candidates don't fit.
+// A report or a row can't be of this region, since its electorate or its candidates don't fit, or
+// the row contradicts the one that the page has.
 pub data Misfit {}
 
 pub fn Page.for_place(region: Region, candidates: [Name], electorate: Count) -> Page {
@@ -83,8 +84,8 @@ pub fn Page.with_report(self, report: Report) -> Page? {
   Page { ..self, version: @version + 1, total, report }
 }
 
-// Returns the next version of a parent's page, or none if no arrival is newer than the row that it
-// has. A row is replaced and never added to, so it does no harm for one to arrive twice.
+// Returns the next version of a parent's page, or none if it has every arrival already. A row is
+// replaced and never added to, so it does no harm for one to arrive twice.
 pub fn Page.with_rows(self, arrivals: Map<Name, Row>) -> Page? {
   require not @region.is_place(), @has_next_version()
 
@@ -120,12 +121,14 @@ pub fn Page.with_rows(self, arrivals: Map<Name, Row>) -> Page? {
       rows.get(child) == if _rest.has(child) { was } else { newer(was, arrivals.get(child)) }
     }
 
+    invariant every child, each in arrivals { _rest.has(child) or rows.get(child) == each }
+
     held = @rows.get(name) else fail Misfit {}
     if row.tally.electorate != held.tally.electorate { fail Misfit {} }
-    if row.version > held.version {
-      rows[name] = row
-      has_news = true
-    }
+    if row == held { continue }
+    if row.version <= held.version { fail Misfit {} }
+    rows[name] = row
+    has_news = true
   }
 
   if not has_news { return none }
@@ -137,6 +140,7 @@ spec fn fits(arrival: Row, held: Row?) -> Bool {
   held is some(row)
     and arrival.tally.electorate == row.tally.electorate
     and arrival.tally.votes.size == row.tally.votes.size
+    and (arrival == row or arrival.version > row.version)
 }
 
 spec fn newer(held: Row, arrival: Row?) -> Row {

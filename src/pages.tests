@@ -52,7 +52,10 @@ test "a parent takes several children in one version, and each only once" {
   page = parent().with_rows(arrivals) else panic("both are newer")
   expect page.version == 1 and page.total.votes == [5, 8] and page.total.outstanding == 14
   expect page.with_rows(arrivals) is none
-  expect page.with_rows(Map.of_pairs([("a", place(10).row())])) is none
+
+  // A child can't go back, or have two totals for one version.
+  other = each(place(10), reported(place(10), final(1, [3, 4])))
+  expect page.with_rows(Map.of_pairs([("a", other.row())])) fails Misfit {}
 }
 
 test "a row has to fit its parent" {
