@@ -128,3 +128,13 @@ test "recovery changes no page if the change has to pass a damaged one" with sce
     expect read_file("site/journal/0/changes.json") == utah_entry
   })
 }
+
+test "a dead importer's mark on a damaged page doesn't fail its neighbor" with scenarios {
+  with_election(() => {
+    write_file("{folder_of("Ohio/Dayton")}/waiting/North", "")
+    Damage.garbled.inflict("Ohio/Dayton/North")
+    expect import_lines([line_for("Ohio/Dayton/South", 1)])
+      == CommandResult { stdout: "1 applied, 0 repeated, 0 outdated, 0 conflicting\n" }
+    expect nation_votes() == "1,0"
+  })
+}
