@@ -56,6 +56,12 @@ fn Damage.inflict(self, region: Str) {
   }
 }
 
+fn mark_waiting(region: Str) {
+  names = region.split('/').list()
+  parent = names[..names.size - 1].join("/")
+  write_file("{folder_of(parent)}/waiting/{names[names.size - 1]}", "")
+}
+
 const places: [Str] = [
   "Ohio/Dayton/North", "Ohio/Dayton/South", "Ohio/Akron/East", "Utah/Provo/West",
 ]
@@ -70,9 +76,11 @@ test "damage fails just the imports that have to pass it, as damage" with scenar
   damage = each(Damage.all)
   region = each("Ohio", "Ohio/Dayton", "Ohio/Dayton/North")
   place = each(places)
+  is_marked = each(false, true)
   with_election(() => {
     for reported in places { expect import_lines([line_for(reported, 5)]).exit_code == 0 }
     damage.inflict(region)
+    if is_marked { mark_waiting(region) }
     imported = import_lines([line_for(place, 6)])
     if place.starts_with(region) {
       expect imported.exit_code == 3
@@ -131,7 +139,7 @@ test "recovery changes no page if the change has to pass a damaged one" with sce
 
 test "a dead importer's mark on a damaged page doesn't fail its neighbor" with scenarios {
   with_election(() => {
-    write_file("{folder_of("Ohio/Dayton")}/waiting/North", "")
+    mark_waiting("Ohio/Dayton/North")
     Damage.garbled.inflict("Ohio/Dayton/North")
     expect import_lines([line_for("Ohio/Dayton/South", 1)])
       == CommandResult { stdout: "1 applied, 0 repeated, 0 outdated, 0 conflicting\n" }
