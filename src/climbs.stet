@@ -152,12 +152,19 @@ fn absorb(site: Site, parent: Region, children: Set<Name>) {
   }
 
   turn = site.take_turn(parent)
-  names = children.union(Set.of(turn.take_waiting()))
+  waiting = turn.take_waiting()
   var arrivals = Map<Name, Row>()
-  for name in names {
+  for name in children {
     invariant every child in children { _rest.has(child) or arrivals.has(child) }
 
     arrivals[name] = site.durable_row(parent.child(name))
+  }
+
+  // Trouble with any other child is left to whoever carries its change, who still has to come here.
+  for name in waiting {
+    if children.has(name) { continue }
+    row = site.durable_row(parent.child(name)) catch _ { continue }
+    if turn.page.can_take(name, row) { arrivals[name] = row }
   }
 
   next = turn.page.with_rows(arrivals) catch _ {

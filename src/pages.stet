@@ -123,10 +123,8 @@ pub fn Page.with_rows(self, arrivals: Map<Name, Row>) -> Page? {
 
     invariant every child, each in arrivals { _rest.has(child) or rows.get(child) == each }
 
-    held = @rows.get(name) else fail Misfit {}
-    if row.tally.electorate != held.tally.electorate { fail Misfit {} }
-    if row == held { continue }
-    if row.version <= held.version { fail Misfit {} }
+    if not @can_take(name, row) { fail Misfit {} }
+    if @rows.get(name) == row { continue }
     rows[name] = row
     has_news = true
   }
@@ -134,6 +132,14 @@ pub fn Page.with_rows(self, arrivals: Map<Name, Row>) -> Page? {
   if not has_news { return none }
   total = total_of(rows, @candidates.size) else fail Misfit {}
   Page { ..self, version: @version + 1, total, rows }
+}
+
+// Whether the row could be that child's: the one that this page has, or a later one.
+pub fn Page.can_take(self, name: Name, row: Row) -> Bool {
+  @rows.get(name) is some(held)
+    and row.tally.electorate == held.tally.electorate
+    and row.tally.votes.size == @candidates.size
+    and (row == held or row.version > held.version)
 }
 
 spec fn fits(arrival: Row, held: Row?) -> Bool {
