@@ -5,7 +5,8 @@ import server/scenarios {
   CommandResult, kill, main_host, power_loss, read_file, run_command, start_command, wait,
 }
 import ./helpers {
-  abandon, expect_settled, header, hold_lock, import_lines, utah_entry, with_election,
+  abandon, expect_settled, header, hold_lock, import_lines, refusal, remove_tree, utah_entry,
+  with_election,
 }
 
 const two_reports: [Str] = ["Ohio,Dayton,North,1,final,7,2", "Utah,Provo,West,1,final,1,3"]
@@ -327,4 +328,18 @@ fn die_below_utah() {
       importer.signal(:kill)
     },
   )
+}
+
+const second_init = "init site map.csv -c Cy -c Di"
+const stale_journal = "the site's journal has an unfinished import from an earlier election"
+
+test "init refuses a folder that still has another election's change" with scenarios {
+  with_election(() => {
+    abandon("0", utah_entry)
+    expect run_command(second_init) == refusal("the site already has an election")
+    remove_tree("site/nation")
+    expect run_command(second_init) == refusal(stale_journal)
+    remove_tree("site/journal")
+    expect run_command(second_init).exit_code == 0
+  })
 }
