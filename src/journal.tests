@@ -343,3 +343,23 @@ test "init refuses a folder that still has another election's change" with scena
     expect run_command(second_init).exit_code == 0
   })
 }
+
+test "wherever an importer died, the next election in its folder gets no votes" with scenarios {
+  set_time_limit(10m)
+  run_as_written()
+  with_election(() => {
+    operation = each(1..=250)
+    (_, killed) =
+      sim.pause_at_file_operation(operation, 1s, () => import_lines(two_reports), _ => kill())
+    if operation == 250 { expect killed is none }  // So no operation was left out.
+
+    remove_tree("site/nation")
+    started = run_command(second_init)
+    if started.exit_code == 0 {
+      expect run_command("recover site") == CommandResult {}
+      expect run_command("show site").stdout.starts_with("Nation, version 0\n")
+    } else {
+      expect started == refusal(stale_journal) and killed is not none
+    }
+  })
+}
