@@ -55,8 +55,10 @@ pub fn slots(site: Site) -> List<Text> {
   io.list_names(journal_folder(site)) catch io.Error { reason: :missing, .. } { [] }
 }
 
+pub fn unfinished_count(site: Site) -> Int { slots(site).count(slot => is_unfinished(site, slot)) }
+
 // Whether the slot holds changes. Their importer may be dead or alive.
-pub fn is_unfinished(site: Site, slot: Str) -> Bool { io.exists(entry_file(site, slot)) }
+fn is_unfinished(site: Site, slot: Str) -> Bool { io.exists(entry_file(site, slot)) }
 
 // Returns none if the slot's changes have been finished, or it's still locked after `wait`.
 pub fn adopt(site: Site, slot: Str, wait: Duration) -> Entry? {

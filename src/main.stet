@@ -255,9 +255,7 @@ fn audit(site: Site) -> u8 {
   claim never uses files except [files.read]
 
   counts = audits.audit(site)
-  unfinished = journal.slots(site)
-    .count(slot => journal.is_unfinished(site, slot))
-    .with_noun("unfinished import", "unfinished imports")
+  unfinished = journal.unfinished_count(site).with_noun("unfinished import", "unfinished imports")
   checked = "{counts.regions} regions and {counts.versions} versions"
   Console.print("{checked} add up, with {counts.climbing} climbing and {unfinished}")
   0

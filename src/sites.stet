@@ -7,6 +7,7 @@
 import io
 import json
 import ./failures { Damaged, Refused }
+import ./journal
 import ./pages { Page, Row, Version, follows }
 import ./regions { Name, Region }
 
@@ -23,6 +24,10 @@ pub fn create(top: Path, first_pages: [Page]) {
   if io.exists(site.tree()) {
     io.sync(top)  // The init that made it may have died before this.
     fail Refused { message: "the site already has an election" }
+  }
+
+  if journal.unfinished_count(site) > 0 {
+    fail Refused { message: "the site's journal has an unfinished import from an earlier election" }
   }
 
   draft: Path = "{top}/.nation-draft"
