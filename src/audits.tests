@@ -100,3 +100,15 @@ test "a lost or misplaced version is found" with scenarios {
     expect_fault("{provo}/version-1.json: no such file or folder")
   })
 }
+
+test "a page that gives its votes to other candidates is found" with scenarios {
+  with_corrected_report(() => {
+    file = "{provo}/page.json"
+    write_file(file, contents(file).replace(`["Ada","Bo"]`, `["Bo","Ada"]`))
+    expect_fault("version 2 of Utah/Provo doesn't have the nation's candidates")
+
+    shown = run_command("show site --depth 2")
+    expect shown.exit_code == 3 and not shown.stdout.contains("Ada leads")
+    expect shown.stderr == "totals: Utah/Provo has no version 2 that matches its parent's row\n"
+  })
+}
