@@ -112,3 +112,26 @@ test "a page that gives its votes to other candidates is found" with scenarios {
     expect shown.stderr == "totals: Utah/Provo has no version 2 that matches its parent's row\n"
   })
 }
+
+// No other page repeats a report's revision or status, so a change to those can pass for the truth.
+test "any one number or name that's changed in any page is found" with scenarios {
+  set_time_limit(10m)
+  run_as_written()
+  folder = each("site/nation", "site/nation/regions/Utah", provo, "{provo}/regions/West")
+  file = "{folder}/{each("version-0.json", "version-1.json", "page.json")}"
+  with_corrected_report(() => {
+    sound = contents(file)
+    for at in 0..sound.cut_text(`"report"`).0.size {
+      // Only names have capitals.
+      other = match sound[at] {
+        '0'..='8' => "9"
+        '9' => "0"
+        'A'..='Y' => "Z"
+        else => continue
+      }
+
+      write_file(file, sound[..at] + other + sound[at + 1..])
+      expect run_command("audit site").exit_code == 3
+    }
+  })
+}
