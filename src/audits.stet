@@ -11,17 +11,17 @@ pub data Audit { regions: Int = 0, versions: Int = 0, climbing: Int = 0 }
 // Fails at the first fault that it finds.
 pub fn audit(site: Site) -> Audit {
   var counts = Audit {}
-  _ = audit_region(site, nation(), edit counts)
+  _ = audit_region(site, nation(), site.latest(nation()).candidates, edit counts)
   counts
 }
 
 // Returns the total of each of the region's versions, in order.
-fn audit_region(site: Site, region: Region, edit counts: Audit) -> List<Tally> {
+fn audit_region(site: Site, region: Region, candidates: [Name], edit counts: Audit) -> List<Tally> {
   // The parent is read before its children, so importers can only make them newer than it names.
   latest = site.latest(region)
   var child_totals = Map<Name, List<Tally>>()
   for name, row in latest.rows {
-    totals = audit_region(site, region.child(name), edit counts)
+    totals = audit_region(site, region.child(name), candidates, edit counts)
     if totals.size - 1 > row.version { counts.climbing += 1 }
     child_totals[name] = totals
   }
@@ -29,6 +29,7 @@ fn audit_region(site: Site, region: Region, edit counts: Audit) -> List<Tally> {
   var totals = List<Tally>(), previous: Page? = none
   for version in 0..=latest.version {
     page = site.version_of(latest, version) else panic("it isn't past the latest")
+    if page.candidates != candidates { fail fault(page, "doesn't have the nation's candidates") }
     check_rows(page, child_totals)
     if previous is some(earlier) { check_order(earlier, page) }
     totals.push(page.total)

@@ -242,7 +242,8 @@ fn each_named_page(site: Site, page: Page, depth: Depth, visit: fn(Page) fails i
   visit(page)
   if depth == 0 { return }
   for name, row in page.rows {
-    each_named_page(site, site.named_page(page.region.child(name), row), depth - 1, visit)
+    child = site.named_page(page.region.child(name), row, page.candidates)
+    each_named_page(site, child, depth - 1, visit)
   }
 }
 

@@ -24,6 +24,8 @@ fn Picture.read_down_to(edit self, region: Region) {
   if @pages.has(region) { return }
   (parent, name) = region.parent_and_name() else return
   @read_down_to(parent)
-  row = @pages.get(parent)?.rows.get(name) else return
-  @pages[region] = @site.named_page(region, row)
+  above = @pages.get(parent) else return
+  row = above.rows.get(name) else return
+  page = @site.named_page(region, row, above.candidates)
+  @pages[region] = page
 }
