@@ -130,15 +130,7 @@ test "recover reports the conflict of an importer that dies while it waits" with
   with_election(() => {
     import_other_utah_report()
     abandon("0", utah_entry)
-    (_, recovered) = tasks.all(
-      () => hold_lock("site/journal/0"),
-      () => {
-        wait(500ms)
-        run_command("recover site")
-      },
-    )
-
-    expect recovered == CommandResult { exit_code: 4, stderr: utah_conflict }
+    expect recover_beside(["0"]) == CommandResult { exit_code: 4, stderr: utah_conflict }
   })
 }
 
@@ -361,5 +353,27 @@ test "wherever an importer died, the next election in its folder gets no votes" 
     } else {
       expect started == refusal(stale_journal) and killed is not none
     }
+  })
+}
+
+// Runs recover while the importers of these slots are alive. They die without finishing.
+fn recover_beside(live_slots: [Text]) -> CommandResult {
+  (_, recovered) = tasks.all(
+    () => tasks.map(live_slots, slot => hold_lock("site/journal/{slot}")),
+    () => {
+      wait(500ms)
+      run_command("recover site")
+    },
+  )
+
+  recovered
+}
+
+test "a damaged entry doesn't keep recover from waiting for a live importer" with scenarios {
+  with_election(() => {
+    abandon("0", "\{")
+    abandon("1", utah_entry)
+    expect recover_beside(["1"]).exit_code == 3
+    expect run_command("show site").stdout.contains("Bo leads by 2, with 350 outstanding")
   })
 }
