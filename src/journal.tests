@@ -377,3 +377,28 @@ test "a damaged entry doesn't keep recover from waiting for a live importer" wit
     expect run_command("show site").stdout.contains("Bo leads by 2, with 350 outstanding")
   })
 }
+
+data Slot { name: Text, is_damaged: Bool, is_alive: Bool }
+
+test "recover finishes every sound entry, and names each other one once" with scenarios {
+  set_time_limit(10m)
+  run_as_written()
+  all = ["0", "1", "2"].map(name => Slot {
+    name,
+    is_damaged: each(false, true),
+    is_alive: each(false, true),
+  })
+
+  with_election(() => {
+    for slot in all {
+      abandon(slot.name, if slot.is_damaged { "\{" } else { utah_entry })
+    }
+
+    recovered = recover_beside(all.filter(slot => slot.is_alive).map(slot => slot.name))
+    expect recovered.exit_code == if all.any(slot => slot.is_damaged) { 3 } else { 0 }
+    for slot in all {
+      expect (read_file("site/journal/{slot.name}/changes.json") is not none) == slot.is_damaged
+      expect recovered.stderr.count("journal/{slot.name}:") == if slot.is_damaged { 1 } else { 0 }
+    }
+  })
+}
