@@ -138,7 +138,7 @@ fn import_reports(site: Site, reports: cli.FileOrDash) -> u8 {
   batch = changes.read(site, read_input(reports.path()))
 
   // Trouble with someone else's change is reported, but it doesn't stop or fail this one.
-  _ = finish_abandoned(site, wait: 0s)
+  _ = finish_abandoned(site, waits: [0s])
   entry = journal.record(site, batch)
   outcomes = entry.carry()
   exit_code = report_conflicts(batch, outcomes)
@@ -148,26 +148,27 @@ fn import_reports(site: Site, reports: cli.FileOrDash) -> u8 {
 }
 
 // The first pass doesn't wait, so that a dead importer's change isn't held up behind a slow one's.
-fn recover(site: Site) -> u8 {
-  first_code = finish_abandoned(site, wait: 0s)
-  if first_code == exit_broken { return first_code }
-  worse(first_code, finish_abandoned(site, wait: forever))
-}
+fn recover(site: Site) -> u8 { finish_abandoned(site, waits: [0s, forever]) }
 
-// Waits up to `wait` for each importer that's still alive, and returns the exit code.
-fn finish_abandoned(site: Site, wait: Duration) -> u8 {
-  var exit_code: u8 = 0
-  for slot in journal.slots(site) {
-    code = finish_slot(site, slot, wait) catch failure {
-      reason = match failure {
-        Damaged(e) => e.message
-        io.Error(e) => e.unquoted()
+// Goes through the journal once for each of `waits`, and waits that long for each importer that's
+// still alive. Returns the exit code.
+fn finish_abandoned(site: Site, waits: [Duration]) -> u8 {
+  var exit_code: u8 = 0, failed_slots = Set<Text>()
+  for wait in waits {
+    for slot in journal.slots(site) {
+      if failed_slots.has(slot) { continue }
+      code = finish_slot(site, slot, wait) catch failure {
+        reason = match failure {
+          Damaged(e) => e.message
+          io.Error(e) => e.unquoted()
+        }
+
+        failed_slots.add(slot)
+        report(exit_broken, "can't finish the change in journal/{slot}: {reason}")
       }
 
-      report(exit_broken, "can't finish the change in journal/{slot}: {reason}")
+      exit_code = worse(exit_code, code)
     }
-
-    exit_code = worse(exit_code, code)
   }
 
   exit_code
