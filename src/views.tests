@@ -29,3 +29,20 @@ test "a tie has no lead" {
   expect table_text(page).ends_with("Nobody leads, with 0 outstanding.\n")
   expect json_line(page).contains(`"lead":null`)
 }
+
+test "a name can't reverse the numbers beside it, or control the terminal" {
+  name: Name = "a{each("\u{202e}", "\u{2028}", "\u{9b}")}b"
+  town = Region { names: ["Ohio", name] }
+  place = Page.for_place(town.child(name), [name], 120)
+      .with_report(Report { revision: 1, status: :final, votes: [91] })
+    else panic("it's the first")
+  page = Page.for_parent(town, [name], Map.of_pairs([(name, place.row())]))
+  expect table_text(page) == """
+    Ohio/a\u{fffd}b, version 0
+           Version  a\u{fffd}b  Outstanding  Electorate
+    a\u{fffd}b          1   91            0         120
+    Total            91            0         120
+    a\u{fffd}b leads by 91, with 0 outstanding. The lead is secure.
+
+    """
+}
