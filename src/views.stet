@@ -1,6 +1,7 @@
 // How a page is shown to readers.
 import format
 import json { Json }
+import printf
 import unicode
 import ./pages { Page }
 import ./regions { Name }
@@ -17,17 +18,20 @@ pub fn json_line(page: Page) -> Text {
 
 pub fn table_text(page: Page) -> Text {
   var lines: List<List<Text>> = [
-    ["", "Version"] + page.candidates.map(name => Text(name)) + ["Outstanding", "Electorate"],
+    ["", "Version"] + page.candidates.map(name => shown(name)) + ["Outstanding", "Electorate"],
   ]
-  for name, row in page.rows { lines.push(cells(name, "{row.version}", row.tally)) }
+  for name, row in page.rows { lines.push(cells(shown(name), "{row.version}", row.tally)) }
   lines.push(cells("Total", "", page.total))
   alignments =
     List.filled_by(lines[0].size, at => if at == 0 { unicode.Align.left } else { :right })
   "{heading(page)}\n{unicode.format_table(lines, alignments)}{verdict(page)}\n"
 }
 
+// A direction mark in a name would otherwise reverse the numbers that follow it.
+fn shown(name: Str) -> Text { printf.replace_control_chars(name) }
+
 fn heading(page: Page) -> Text {
-  title = "{page.region.title()}, version {page.version}"
+  title = "{shown(page.region.title())}, version {page.version}"
   report = page.report else return title
   "{title}: revision {report.revision}, {report.status.name}"
 }
@@ -45,7 +49,7 @@ fn verdict(page: Page) -> Text {
   outstanding = "with {page.total.outstanding.with_commas()} outstanding"
   lead = named_lead(page) else return "Nobody leads, {outstanding}."
   outlook = if lead.is_secure { "The lead is secure" } else { "The lead could still change" }
-  "{lead.candidate} leads by {lead.margin.with_commas()}, {outstanding}. {outlook}."
+  "{shown(lead.candidate)} leads by {lead.margin.with_commas()}, {outstanding}. {outlook}."
 }
 
 fn named_lead(page: Page) -> NamedLead? {
