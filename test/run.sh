@@ -34,6 +34,14 @@ expect_exit 4 "$PROGRAM" import site conflict.csv
 expect_exit 1 "$PROGRAM" import site missing.csv
 expect_text err 'no such file or folder'
 
+# Output that's lost to a full disk is a failed disk, for every command that prints.
+to_full_disk() { "$PROGRAM" "$@" > /dev/full; }
+
+for command in 'init other map.csv -c Ada' 'import site reports.csv' 'show site' 'audit site'; do
+  expect_exit 3 to_full_disk $command
+  expect_text err 'totals: standard output: the disk is full'
+done
+
 # A reader isn't held up by any of the locks that importers take.
 with_locks() {
   ohio=site/nation/regions/Ohio
