@@ -85,6 +85,9 @@ fn report(exit_code: u8, message: Str) -> u8 {
   io.report(exit_code, "totals: {system.unquoted_line(message)}")
 }
 
+// Unlike Console.print, this fails if the line is lost.
+fn print(line: Str) { io.with_stdout(add => add("{line}\n")) }
+
 fn run(command: Command) -> u8 {
   match command {
     :init(site, map, options) => init(site.path(), map, options)
@@ -100,7 +103,7 @@ fn init(folder: Path, map: cli.FileOrDash, options: Init) -> u8 {
   first_pages = maps.first_pages(read_input(map.path()), candidates)
   sites.create(folder, first_pages)
   place_count = first_pages.count(page => page.region.is_place())
-  Console.print(place_count.with_noun("polling place", "polling places"))
+  print(place_count.with_noun("polling place", "polling places"))
   0
 }
 
@@ -143,7 +146,7 @@ fn import_reports(site: Site, reports: cli.FileOrDash) -> u8 {
   outcomes = entry.carry()
   exit_code = report_conflicts(batch, outcomes)
   entry.discard()
-  Console.print(summary(outcomes))
+  print(summary(outcomes))
   exit_code
 }
 
@@ -259,7 +262,7 @@ fn audit(site: Site) -> u8 {
   counts = audits.audit(site)
   unfinished = journal.unfinished_count(site).with_noun("unfinished import", "unfinished imports")
   checked = "{counts.regions} regions and {counts.versions} versions"
-  Console.print("{checked} add up, with {counts.climbing} climbing and {unfinished}")
+  print("{checked} add up, with {counts.climbing} climbing and {unfinished}")
   0
 }
 
