@@ -18,16 +18,17 @@ pub fn json_line(page: Page) -> Text {
 
 pub fn table_text(page: Page) -> Text {
   var lines: List<List<Text>> = [
-    ["", "Version"] + page.candidates.map(name => shown(name)) + ["Outstanding", "Electorate"],
+    ["", "Version"] + page.candidates.map(name => Text(name)) + ["Outstanding", "Electorate"],
   ]
-  for name, row in page.rows { lines.push(cells(shown(name), "{row.version}", row.tally)) }
+  for name, row in page.rows { lines.push(cells(name, "{row.version}", row.tally)) }
   lines.push(cells("Total", "", page.total))
   alignments =
     List.filled_by(lines[0].size, at => if at == 0 { unicode.Align.left } else { :right })
   "{heading(page)}\n{unicode.format_table(lines, alignments)}{verdict(page)}\n"
 }
 
-// A direction mark in a name would otherwise reverse the numbers that follow it.
+// A direction mark in a name would otherwise reverse the numbers that follow it. format_table does
+// the same for its cells.
 fn shown(name: Str) -> Text { printf.replace_control_chars(name) }
 
 fn heading(page: Page) -> Text {
