@@ -24,6 +24,13 @@ pub fn read(site: Site, text: Str) -> List<Change> {
     }
   }
 
+  // No line's report is dropped.
+  claim if succeeds {
+    every parse_report(_, _) returned report {
+      any change in result { change.report == report }
+    }
+  }
+
   top = site.latest(nation())
   candidates = top.candidates
   var picture = Picture(site, top)

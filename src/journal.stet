@@ -20,7 +20,17 @@ Saved is Json { is_saved = true }
 pub unique type Entry { pub readonly changes: List<Change>, site: Site, slot: Text, lock: io.Lock }
 
 pub fn record(site: Site, changes: [Change]) -> Entry {
-  claim if succeeds { io.save returned _ and result.changes == changes }
+  claim if succeeds { result.changes == changes }
+
+  // All of the changes are saved durably, in the slot that the entry has locked.
+  claim if succeeds {
+    io.save(entry_file(site, result.slot), json.encode(Saved { changes }), true) returned _
+  }
+
+  // A dead importer's entry is never written over.
+  claim before io.save(file, _, _) {
+    any lock_if_free(_, slot) returned some(_) { file == entry_file(site, slot) }
+  }
 
   // Its sync also keeps the tree's own name, which an init that was killed may not have synced.
   io.make_folders(journal_folder(site))
@@ -46,6 +56,9 @@ pub fn record(site: Site, changes: [Change]) -> Entry {
 
 // Returns none if the slot is in use, or holds changes that were abandoned.
 fn lock_if_free(site: Site, slot: Str) -> io.Lock? {
+  claim before io.exists(_) { try_lock(_, slot, _) returned some(_) }
+  claim if succeeds and result is not none { io.exists(entry_file(site, slot)) returned false }
+
   io.make_folders(slot_folder(site, slot), durable: false)
   lock = try try_lock(site, slot, wait: 0s)
   if is_unfinished(site, slot) { none } else { lock }
@@ -62,6 +75,16 @@ fn is_unfinished(site: Site, slot: Str) -> Bool { io.exists(entry_file(site, slo
 
 // Returns none if the slot's changes have been finished, or it's still locked after `wait`.
 pub fn adopt(site: Site, slot: Str, wait: Duration) -> Entry? {
+  // The entry has just what was read from the slot, once nobody else could change that.
+  claim before io.read(file, _) {
+    file == entry_file(site, slot) and try_lock(_, slot, _) returned some(_)
+  }
+
+  claim if succeeds and result is some(entry) {
+    entry.slot == slot
+      and any json.decode_saved<Saved>(_) returned saved { saved.changes == entry.changes }
+  }
+
   if not is_unfinished(site, slot) { return none }
   lock = try try_lock(site, slot, wait)
   bytes = io.read(entry_file(site, slot)) catch io.Error { reason: :missing, .. } { return none }
