@@ -6,9 +6,20 @@
   is partial, and nobody at a place whose report is final. So a lead that was secure can open again
   after a correction or a withdrawal.
 - **What if one revision arrives with two different contents?** The first one stays, and the second
-  is reported as a conflict. It takes a higher revision to settle it.
+  is reported as a conflict. It takes a higher revision to settle it. Readers aren't told, so a lead
+  can be called secure on a disputed report. The alternative is to count that place as outstanding.
 - **How long are old versions kept?** For ever, so that every total can be traced to the versions
-  that it names. Nothing prunes them.
+  that it names. Nothing prunes them, and each import saves a whole page at each level.
+- **May a revision jump by any amount?** Here it may. So a mistyped large one makes the place's later
+  reports outdated, which isn't an error, and 9,223,372,036,854,775,807 can never be corrected or
+  withdrawn. The alternative is a limit on the jump, which would refuse timestamps as revisions.
+- **May readers see a version that isn't synced yet?** Here they may: for an instant, or for longer if
+  its importer is killed just then. A power cut can take that version back, but never one that a parent
+  names, and recovery applies its reports again. Its number may then go to a different page. The
+  alternative is for readers to sync what they show, and so wait for the disk.
+- **Should a stuck importer be cut off?** One that's suspended while it holds a lock holds up the others
+  that need that region, until it resumes or is killed. After 10 s they say which lock they're waiting
+  for. The alternative is to give up after a time, and leave their changes in the journal.
 
 ## Rules that must always hold
 1. Every published total equals the sum of the child versions that it names, and those can be read.
@@ -22,7 +33,9 @@
 ## Other rules that a user would notice
 - A site holds one contest, and its map and candidates are fixed by `init`.
 - A name is 1 to 255 bytes, with no slash, control character, leading dot or outer space. Names are
-  compared byte for byte. A candidate can't share a name with another column of the reports.
+  compared byte for byte. A candidate can't share a name with another column of the reports. A table
+  shows a direction mark or a line separator in a name as U+FFFD, and JSON keeps it.
+- `init` refuses a folder whose journal has an unfinished import, even if `nation/` has been removed.
 - The nation has at most 10^15 voters, so that any JSON reader takes the counts exactly.
 - A CSV has just the expected columns, in any order, and ends with a newline, so that one that was cut off
   in a number isn't taken for a lower count.
@@ -36,9 +49,15 @@
   then, regions may be ahead of their parents, which `audit` counts as climbing.
 - A file's reports needn't appear together, since another importer may carry some of them up sooner.
 - An import finishes abandoned changes before its own. If it can't, even because their slot is closed to its
-  user, it says so and goes on, and its exit code is only about its own reports.
+  user, it says so and goes on, and its exit code is only about its own reports. It passes over a slot
+  that anyone has locked at that moment, so only `recover` is sure to try them all.
+- A damaged page fails just the imports that have to pass it. That includes a lost folder, and a page
+  that's older than the version that the nation's page leads to, as after restoring part of a backup.
+  Such a file is turned away whole, with exit code 3, and an abandoned one waits whole in the journal.
+- A copy of a site has to keep its empty `waiting/` folders. Imports fail without them, though `audit`
+  doesn't look for them.
 - A dead importer's conflicts are reported by whoever finishes its change, and make `recover` exit with 4.
-  After a death a conflict may be reported twice.
-- An importer that's suspended while it holds a lock holds up other importers until it resumes or is killed.
-- A reader may see a version in the instant before it's synced. A power cut can take that version back,
-  but never one that a parent names, and recovery applies its reports again.
+  After a death a conflict may be reported twice, or not at all if a higher revision has settled it.
+- A power cut can bring back an entry that was finished. `audit` counts it as unfinished until the next
+  `import` or `recover`, which applies nothing twice.
+- If only a command's output is lost, it exits with 3 though its work is done. A closed pipe ends it by SIGPIPE.

@@ -69,18 +69,22 @@ for every place, the site took 830 MB.
 
 **Proved:**
 - Each candidate's count in a report is the number in the column with their name, and its revision and
-  status are those of its line. A file of reports that's refused changes nothing.
+  status are those of its line. No report that was parsed is dropped. A file of reports that's refused
+  changes nothing.
 - Every page's total is the sum of its rows, for each candidate, the outstanding votes and the electorate.
   A polling place's total is its report. No page counts more votes than it has voters.
 - A page is only published as the next version of the one that it replaces, with the same electorate and
   children, a higher revision at a polling place, and no row going back to an older version. A newer report
-  or row that fits is always taken, and one that a page already has makes no new version.
+  or row that fits is always taken, and one that a page already has makes no new version. A page either
+  has every row that it's offered afterwards, or refuses them all.
 - An importer asks for a region's lock, and gets it, before it reads the page that it will replace. It saves
   that page as an old version before it saves the new one. Each row that a parent absorbs is the version
   and total of a page that was read for that child, whose folder was then synced.
 - An import only succeeds once each of its reports has been offered to its place, and then that place to
   its town, the town to its state and the state to the nation, in that order and whoever took their marks.
   Whatever was new is published, and last the nation's folder is synced.
+- An importer asks for a durable save of all its reports, in a slot where it found no entry after it got
+  the lock. Whoever adopts an entry gets the lock first, and takes all the changes that it decodes.
 - Pages are only published while a journal entry is being carried. An entry is only removed after its
   climb has returned and its reports have been checked for conflicts. An import that gets to its end works
   out an exit code of 4 just when one of its own reports met a different one of the same revision.
@@ -88,13 +92,16 @@ for every place, the site took 830 MB.
   gap to the nearest rival. It's secure just when that exceeds the outstanding votes. However those fall,
   nobody catches up with a secure leader.
 - `show` and `audit` only read files. They take no lock and never sleep.
+- No index, conversion or sum in this program's own code can panic, apart from counting by ones. The few
+  panics that are written out aren't proved unreachable.
 
 **Where the proofs stop:** each is about one process, and the calls that it makes. They don't say what
 flock, a rename or a sync does, which file a region's page is kept in, or what other importers do meanwhile.
 They begin at the cells that the CSV reader gives, and end before anything is printed or the program exits.
 
-**Checked at run time:** a page is checked to add up whenever it's read, and `show --depth` and `audit`
-check each row against the child's version on disk.
+**Checked at run time:** a page is checked to add up whenever it's read. `show --depth` and `audit` check
+each row and the candidates against the child's version on disk, and an importer does so on the way down to
+each of its places.
 
 **Only tested:**
 - That the locks keep importers apart, that the journal outlasts a kill or a power cut, and that named
@@ -102,9 +109,11 @@ check each row against the child's version on disk.
   successful import's reports stay in the nation's page, and that a reader never gets half a page.
   Simulations kill or pause the program, cut the power and fail the disk at its file operations.
   test/election_night.py does the killing with real processes.
-- Reading CSV, that each line's report goes to that line's place, the rules for names, the first pages' rows,
-  the printed tables and JSON, the messages about conflicts, the exit code of `recover`, and what `audit`
-  finds and counts.
+- That an importer makes that check before it changes anything, that damage elsewhere doesn't stop it,
+  and that it absorbs the children that others have marked.
+- Reading CSV, that every line is parsed and its report goes to that line's place, the rules for names, the
+  first pages' rows, the printed tables and JSON, the messages about conflicts, the exit code of `recover`,
+  and what `audit` finds and counts.
 
 src/model.tests compares every region with a plain model, for three candidates, with conflicts, with deaths,
 and with several importers at once.
