@@ -27,6 +27,22 @@ pub fn with_election(scene: fn()) {
   })
 }
 
+// An election of three places, which have all sent a final revision 1. Ada leads by 90.
+pub fn with_full_count(scene: fn()) {
+  with_map(() => {
+    write_file("map.csv", map.replace("Ohio,Akron,East,50\n", ""))
+    expect run_command(init_command).exit_code == 0
+    expect import_lines([
+      "Ohio,Dayton,North,1,final,50,40", "Ohio,Dayton,South,1,final,150,10",
+      "Utah,Provo,West,1,final,30,90",
+    ]).exit_code == 0
+    scene()
+  })
+}
+
+// After that count, this gives Bo the lead.
+pub const correction = "Ohio,Dayton,South,2,final,10,150"
+
 pub fn refusal(message: Str) -> CommandResult {
   CommandResult { exit_code: 1, stderr: "totals: {message}\n" }
 }
