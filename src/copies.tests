@@ -1,9 +1,14 @@
 // Copies of a site that have all of its files, but not all of its empty folders.
 import io
+import sim
+import system
 import tasks
-import server/scenarios { CommandResult, main_host, read_file, run_command, write_file }
+import server/scenarios {
+  CommandResult, kill, main_host, power_loss, read_file, run_command, write_file,
+}
 import ./helpers {
-  abandon, correction, expect_settled, import_lines, nation_votes, remove_tree, with_full_count,
+  abandon, correction, expect_settled, header, hold_lock, import_lines, nation_votes, remove_tree,
+  with_full_count,
 }
 
 const dayton = "site/nation/regions/Ohio/regions/Dayton"
@@ -106,5 +111,121 @@ test "a town that's lost along with the empty folders is still damage" with scen
     }
 
     expect files_in("site") == before
+  })
+}
+
+table Place | path: Str {
+  north     | "Ohio/Dayton/North"
+  south     | "Ohio/Dayton/South"
+  west      | "Utah/Provo/West"
+}
+
+type Small = Int where 0 <= it <= 4
+data Sent { place: Place, revision: Small, votes: Small }
+type Batch = List<Sent> where it.size <= 3
+type Step = send(Batch) | recover | show_all | show(Place) | audit | init
+type Steps = List<Step> where it.size <= 5
+
+fn Sent.line(self) -> Text {
+  "{@place.path.replace("/", ",")},{@revision},final,{@votes},0\n"
+}
+
+fn Step.run(self, site: Str) -> CommandResult {
+  match self {
+    :send(batch) =>
+      run_command("import {site} -", input: "{header}\n{batch.map(sent => sent.line()).join("")}")
+    :recover => run_command("recover {site}")
+    :show_all => run_command("show {site} --depth 3")
+    :show(place) => run_command("show {site} {place.path}")
+    :audit => run_command("audit {site}")
+    :init => run_command("init {site} map.csv -c Cy")
+  }
+}
+
+// Copies every file of the site, and each empty folder with this chance in four.
+fn back_up(chance: Small) {
+  main_host().run_function(() => {
+    for entry in io.walk("site", _ => true) {
+      target = "backup/{entry.name}"
+      if entry.stat.kind == :file {
+        io.make_folders(system.any_path(target.cut_last('/').0))
+
+        // io.copy_file would tidy away the temporary file of a save that was killed.
+        io.open_to_write(system.any_path(target)).add(io.read(entry.path))
+      } else if Sim.below(4) < chance {
+        io.make_folders(system.any_path(target))
+      }
+    }
+  })
+}
+
+fn names_in(folder: Path) -> List<Text> {
+  main_host().run_function(() => io.walk(folder, _ => true).map(entry => entry.name))
+}
+
+test "every command does the same on a copy as on the original" (
+  interrupted: Batch,
+  chance: Small,
+  steps: Steps,
+) with scenarios {
+  set_time_limit(10m)
+  with_full_count(() => {
+    _ = sim.pause_at_file_operation(
+      1 + Sim.below(300),
+      1s,
+      () => Step.send(interrupted).run("site"),
+      _ => kill(),
+    )
+
+    back_up(chance)
+    expect files_in("backup") == files_in("site")
+    for step in steps + [:recover, :audit] {
+      names = names_in("backup")
+      expect step.run("backup") == step.run("site")
+      expect files_in("backup") == files_in("site")
+      if step is :show_all | :show(_) | :audit { expect names_in("backup") == names }
+    }
+  })
+}
+
+test "on such a site, whoever gets a level first still absorbs the others" with scenarios {
+  with_full_count(() => {
+    remove_empty_folders()
+    _ = tasks.all(() => hold_lock("site/nation"), () => correct_every_place_at_once())
+    expect run_command("show site").stdout.starts_with("Nation, version 2\n")
+  })
+}
+
+test "however two importers overlap on such a site, both arrive" with scenarios {
+  set_time_limit(10m)
+  run_as_written()
+  with_full_count(() => {
+    remove_empty_folders()
+    neighbor = "Ohio,Dayton,North,2,final,51,40"
+    operation = each(1..=250)
+    (first, second) = sim.pause_at_file_operation(
+      operation,
+      1s,
+      () => import_lines([correction]),
+      _ => import_lines([neighbor]),
+    )
+
+    if operation == 250 { expect second is none }  // So no operation was left out.
+    expect first == CommandResult { stdout: one_applied }
+    expect (second else import_lines([neighbor])) == first
+    expect nation_votes() == "91,280"
+    expect_settled()
+  })
+}
+
+test "whatever fails on such a site, sending the correction again applies it once" with scenarios {
+  set_time_limit(10m)
+  with_full_count(() => {
+    remove_empty_folders()
+    imported = simulate(() => import_lines([correction]))
+    power_loss()
+    if imported.exit_code == 0 { expect nation_votes() == "90,280" }
+    expect import_lines([correction]).exit_code == 0
+    expect_corrected()
   })
 }
