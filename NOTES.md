@@ -29,6 +29,7 @@
 4. When an import succeeds, the nation's page has its reports or newer ones, whoever else is importing.
 5. A lead is called secure only when it exceeds all outstanding votes.
 6. A reader never gets half a page, and never waits for an importer.
+7. A copy that has all of a site's files works just as the site does, whichever empty folders it lacks.
 
 ## Other rules that a user would notice
 - A site holds one contest, and its map and candidates are fixed by `init`.
@@ -54,8 +55,6 @@
 - A damaged page fails just the imports that have to pass it. That includes a lost folder, and a page
   that's older than the version that the nation's page leads to, as after restoring part of a backup.
   Such a file is turned away whole, with exit code 3, and an abandoned one waits whole in the journal.
-- A copy of a site has to keep its empty `waiting/` folders. Imports fail without them, though `audit`
-  doesn't look for them.
 - A dead importer's conflicts are reported by whoever finishes its change, and make `recover` exit with 4.
   After a death a conflict may be reported twice, or not at all if a higher revision has settled it.
 - A power cut can bring back an entry that was finished. `audit` counts it as unfinished until the next

@@ -60,6 +60,7 @@ disk failed or the site is damaged, and 4 if a report conflicted with another of
   marked children in one version, and their own importers find that work done.
 - The kernel unlocks a dead importer's slot, and the next `import` or `recover` carries its reports
   again. A page only takes what's newer than it has, so nothing is applied twice.
+- A copy of a site needs all of its files, but none of its empty folders. Importers make those as needed.
 
 With 50,000 places on a four-core machine, `init` took 7 s and an import of one report 10 ms. A report
 for every place took 118 s from one importer and 26 s from sixteen, and `audit` took 4 s. With two reports
@@ -111,6 +112,8 @@ each of its places.
   test/election_night.py does the killing with real processes.
 - That an importer makes that check before it changes anything, that damage elsewhere doesn't stop it,
   and that it absorbs the children that others have marked.
+- That a copy without its empty folders works just as the site does. src/copies.tests runs the same
+  commands on both.
 - Reading CSV, that every line is parsed and its report goes to that line's place, the rules for names, the
   first pages' rows, the printed tables and JSON, the messages about conflicts, the exit code of `recover`,
   and what `audit` finds and counts.

@@ -4,6 +4,8 @@
 //   version-N.json   each earlier page, which never changes
 //   waiting/         an empty file for each child with a version that may not be absorbed yet
 //   regions/         a folder for each child
+//
+// Many backups drop empty folders, so a missing waiting/ is the same as an empty one.
 import io
 import json
 import ./failures { Damaged, Refused }
@@ -174,15 +176,20 @@ pub fn Turn.publish(take self, next: Page) {
 // so it needn't be durable, and nothing is lost if the importer that takes it dies.
 fn Site.mark_waiting(self, region: Region) {
   (parent, name) = region.parent_and_name() else return
-  _ = io.open_to_write("{@waiting_folder(parent)}/{name}", durable: false)
+  folder = @waiting_folder(parent)
+  mark: Path = "{folder}/{name}"
+  _ = io.open_to_write(mark, durable: false) catch io.Error { reason: :missing, .. } {
+    io.make_folders(folder, durable: false)
+    io.open_to_write(mark, durable: false)
+  }
 }
 
 // Removes the marks of the children that are waiting, and returns their names. Read their pages
 // after this, so that a version that comes in between leaves a new mark.
 pub fn Turn.take_waiting(self) -> List<Name> {
   folder = @site.waiting_folder(@page.region)
-  names =
-    io.list_names(folder).filter_map(name => Name.of(name)).filter(name => @page.rows.has(name))
+  marks = io.list_names(folder) catch io.Error { reason: :missing, .. } { return [] }
+  names = marks.filter_map(name => Name.of(name)).filter(name => @page.rows.has(name))
   for name in names { io.remove("{folder}/{name}", durable: false) }
   names
 }

@@ -85,6 +85,11 @@ def has_arrived(tree, batch):
 lines = "".join(f"{','.join(place)},{ELECTORATE}\n" for place in PLACES)
 run("init", "site", "-", "-c", "Ada", "-c", "Bo", text="state,town,place,electorate\n" + lines)
 
+# The importers start on what a backup would keep, so they also race to make the empty folders again.
+for folder, _, _ in os.walk("site", topdown=False):
+    if not os.listdir(folder):
+        os.rmdir(folder)
+
 reports = [make_report(place, revision) for place in PLACES for revision in (1, 2, 3)]
 newest = dict(reports)
 sent = reports + rng.sample(reports, 200)
