@@ -1,26 +1,5 @@
 # Notes
 
-## Open questions about the spec
-- **What is outstanding?** The spec doesn't define it. Here it's the whole electorate of a place that
-  hasn't reported or has withdrawn its report, everyone who isn't counted yet at a place whose report
-  is partial, and nobody at a place whose report is final. So a lead that was secure can open again
-  after a correction or a withdrawal.
-- **What if one revision arrives with two different contents?** The first one stays, and the second
-  is reported as a conflict. It takes a higher revision to settle it. Readers aren't told, so a lead
-  can be called secure on a disputed report. The alternative is to count that place as outstanding.
-- **How long are old versions kept?** For ever, so that every total can be traced to the versions
-  that it names. Nothing prunes them, and each import saves a whole page at each level.
-- **May a revision jump by any amount?** Here it may. So a mistyped large one makes the place's later
-  reports outdated, which isn't an error, and 9,223,372,036,854,775,807 can never be corrected or
-  withdrawn. The alternative is a limit on the jump, which would refuse timestamps as revisions.
-- **May readers see a version that isn't synced yet?** Here they may: for an instant, or for longer if
-  its importer is killed just then. A power cut can take that version back, but never one that a parent
-  names, and recovery applies its reports again. Its number may then go to a different page. The
-  alternative is for readers to sync what they show, and so wait for the disk.
-- **Should a stuck importer be cut off?** One that's suspended while it holds a lock holds up the others
-  that need that region, until it resumes or is killed. After 10 s they say which lock they're waiting
-  for. The alternative is to give up after a time, and leave their changes in the journal.
-
 ## Rules that must always hold
 1. Every published total equals the sum of the child versions that it names, and those can be read.
 2. An older revision never replaces a newer one, at a polling place or on the way up.
@@ -30,6 +9,8 @@
 5. A lead is called secure only when it exceeds all outstanding votes.
 6. A reader never gets half a page, and never waits for an importer.
 7. A copy that has all of a site's files works just as the site does, whichever empty folders it lacks.
+8. An import that reaches its end names a place as outdated just when all of its own reports for that
+   place were outdated.
 
 ## Other rules that a user would notice
 - A site holds one contest, and its map and candidates are fixed by `init`.
@@ -42,9 +23,25 @@
   in a number isn't taken for a lower count.
 - One bad line refuses a whole file: an unknown place, more votes than voters, or a withdrawal with votes.
   A conflict doesn't, and the file's other reports are applied.
+- The first content of a revision stays, and a second is a conflict, which takes a higher revision to
+  settle. Readers aren't told, so a lead can be called secure on a disputed report.
+- A revision may jump by any amount, since feeds use timestamps.
+- A place that's named as outdated gets one line on standard error, with the file's highest revision for it
+  and the revision that stood when that report was judged. If the file has that revision twice, the first
+  counts. These lines follow any about conflicts, in the order that the places first appear in the file,
+  and don't affect the exit code. Finishing an abandoned change prints none.
 - A withdrawal needs a higher revision than what it withdraws, and a yet higher one reports the place again.
+- The outstanding votes are the whole electorate of a place that hasn't reported or has withdrawn its
+  report, everyone who isn't counted yet at a place whose report is partial, and nobody at a place whose
+  report is final. So a lead that was secure can open again after a correction or a withdrawal.
 - A lead that only equals the outstanding votes isn't secure, since it could become a tie. In a tie nobody
   leads. An unopposed candidate's lead is all of their votes.
+- Old versions are kept for ever, so that every total can be traced to the versions that it names.
+- Readers don't sync, so they may see a version that isn't synced yet: for an instant, or for longer if its
+  importer is killed just then. A power cut can take that version back, but never one that a parent names,
+  and recovery applies its reports again. Its number may then go to a different page.
+- A suspended importer isn't cut off. If it holds a lock, the others that need that region wait until it
+  resumes or is killed. After 10 s they say which lock they're waiting for.
 - An importer that dies before its reports are in the journal has changed nothing, and they have to be sent
   again. One that fails later, even on a full disk, is finished by the next `import` or `recover`. Until
   then, regions may be ahead of their parents, which `audit` counts as climbing.

@@ -50,6 +50,9 @@ revision stands, so it's always safe to send a file again.
 The exit code is 1 if the input was refused and nothing changed, 2 for a wrong command line, 3 if the
 disk failed or the site is damaged, and 4 if a report conflicted with another of the same revision.
 
+**Readers don't sync.** A version that was seen just before a power cut may be taken back, and its number
+used again for a different page.
+
 ## How it works
 
 - Each region is a folder, with its latest page in `page.json` and the earlier ones in `version-N.json`.
