@@ -202,7 +202,17 @@ fn worse(a: u8, b: u8) -> u8 {
 }
 
 fn summary(outcomes: [Outcome]) -> Text {
-  Outcome.all.map(kind => "{outcomes.count(outcome => outcome == kind)} {kind.name}").join(", ")
+  var applied = 0, repeated = 0, outdated = 0, conflicting = 0
+  for outcome in outcomes {
+    match outcome {
+      :applied => applied += 1
+      :repeated => repeated += 1
+      :outdated(_) => outdated += 1
+      :conflicting => conflicting += 1
+    }
+  }
+
+  "{applied} applied, {repeated} repeated, {outdated} outdated, {conflicting} conflicting"
 }
 
 // Returns the exit code.

@@ -9,13 +9,15 @@ pub type Status = partial | final | withdrawn
 pub data Report { revision: Revision, status: Status, votes: List<Count> }
   where status != :withdrawn or votes.all(count => count == 0)
 
-pub type Outcome = applied | repeated | outdated | conflicting
+// `standing` is the revision that the place had when the report was judged.
+pub type Outcome = applied | repeated | outdated(standing: Revision) | conflicting
 
 // What becomes of this report at a place that already has `held`.
 pub fn Report.outcome(self, held: Report?) -> Outcome {
   claim (result == :applied)
     == (held is none or (held is some(other) and other.revision < @revision))
   claim (result == :repeated) == (held == self)
+  claim if result is :outdated(standing) { held?.revision == standing and standing > @revision }
   claim (result == :conflicting)
     == (held is some(other)
       and other.revision == @revision
@@ -23,7 +25,7 @@ pub fn Report.outcome(self, held: Report?) -> Outcome {
 
   earlier = held else return :applied
   if @revision > earlier.revision { return :applied }
-  if @revision < earlier.revision { return :outdated }
+  if @revision < earlier.revision { return :outdated(earlier.revision) }
   if self == earlier { :repeated } else { :conflicting }
 }
 
@@ -37,7 +39,7 @@ test "only a higher revision is applied" {
   expect held.outcome(none) == :applied
   expect Report { ..held, revision: 3 }.outcome(held) == :applied
   expect held.outcome(held) == :repeated
-  expect Report { ..held, revision: 1 }.outcome(held) == :outdated
+  expect Report { ..held, revision: 1 }.outcome(held) == :outdated(2)
   expect Report { ..held, votes: [5, 4] }.outcome(held) == :conflicting
   expect Report { ..held, status: :partial }.outcome(held) == :conflicting
 }
