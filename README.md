@@ -47,6 +47,15 @@ Ada leads by 190, with 190 outstanding. The lead could still change.
 A report has all of its place's votes so far, and is `partial`, `final` or `withdrawn`. The highest
 revision stands, so it's always safe to send a file again.
 
+When every report that a file has for a place is outdated, `import` says so on standard error:
+
+```
+totals: Ohio/Dayton/South is at revision 22, so revision 4 is outdated
+```
+
+To get past a mistyped revision, send a higher one, such as 23 here. The largest revision,
+9,223,372,036,854,775,807, can't be replaced.
+
 The exit code is 1 if the input was refused and nothing changed, 2 for a wrong command line, 3 if the
 disk failed or the site is damaged, and 4 if a report conflicted with another of the same revision.
 

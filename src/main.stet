@@ -9,6 +9,7 @@ import ./changes { Change }
 import ./failures { Damaged, Refused }
 import ./journal
 import ./maps
+import ./outdated
 import ./pages { Page, Version }
 import ./regions { Name, Region, is_printable, name_rule, nation }
 import ./reports { Outcome }
@@ -146,6 +147,7 @@ fn import_reports(site: Site, reports: cli.FileOrDash) -> u8 {
   outcomes = entry.carry()
   exit_code = report_conflicts(batch, outcomes)
   entry.discard()
+  report_outdated(batch, outcomes)
   print(summary(outcomes))
   exit_code
 }
@@ -232,6 +234,15 @@ fn report_conflicts(batch: [Change], outcomes: [Outcome]) -> u8 {
 
 spec fn conflict_code(outcomes: [Outcome]) -> u8 {
   if outcomes.has(:conflicting) { exit_conflict } else { 0 }
+}
+
+fn report_outdated(batch: [Change], outcomes: [Outcome]) {
+  require outcomes.size == batch.size
+
+  for place, gap in outdated.places(batch, outcomes) {
+    message = "{place.title()} is at revision {gap.standing}, so revision {gap.highest} is outdated"
+    Log.line("totals: {system.unquoted_line(message)}")
+  }
 }
 
 fn show(site: Site, region: Text?, options: Show) -> u8 {

@@ -90,10 +90,10 @@ fn views_of(standing: Standing) -> List<View> { regions.map(region => view_of(st
 data Model { standing: Standing = Map(), versions: List<Int> = List.filled(regions.size, 0) }
 
 // What an importer has to say about a file.
-data Outcome { summary: Text, conflicts: Text }
+data Outcome { summary: Text, conflicts: Text, passed_over: Text }
 
 fn Model.take_file(edit self, batch: [Sent]) -> Outcome {
-  var applied = List<Place>(), repeated = 0, outdated = 0, conflicts = List<Text>()
+  var applied = List<Place>(), repeated = 0, outdated = List<Place>(), conflicts = List<Text>()
   for sent in batch {
     held = @standing.get(sent.place)
     held_revision = held?.revision else -1
@@ -101,7 +101,7 @@ fn Model.take_file(edit self, batch: [Sent]) -> Outcome {
       applied.push(sent.place)
       @standing[sent.place] = sent.report()
     } else if sent.revision < held_revision {
-      outdated += 1
+      outdated.push(sent.place)
     } else if held == sent.report() {
       repeated += 1
     } else {
@@ -118,11 +118,26 @@ fn Model.take_file(edit self, batch: [Sent]) -> Outcome {
     }
   }
 
+  var passed_over = ""
+  for place, sent in batch.group_by(sent => sent.place) {
+    if outdated.count(other => other == place) == sent.size {
+      passed_over.add(outdated_line(sent, @standing[place].revision))
+    }
+  }
+
   Outcome {
-    summary: "{applied.size} applied, {repeated} repeated, {outdated} outdated, "
+    summary: "{applied.size} applied, {repeated} repeated, {outdated.size} outdated, "
       + "{conflicts.size} conflicting\n",
     conflicts: conflicts.join(""),
+    passed_over,
   }
+}
+
+// `here` is all that a file has for one place.
+fn outdated_line(here: [Sent], standing: Int) -> Text {
+  highest = here.max_by(sent => sent.revision) else panic("the file has this place")
+  "totals: {highest.place.path} is at revision {standing}, "
+    + "so revision {highest.revision} is outdated\n"
 }
 
 fn Sent.conflict(self) -> Text {
@@ -134,7 +149,7 @@ fn Outcome.exit_code(self) -> Int {
 }
 
 fn Outcome.of_import(self) -> CommandResult {
-  CommandResult { exit_code: @exit_code(), stdout: @summary, stderr: @conflicts }
+  CommandResult { exit_code: @exit_code(), stdout: @summary, stderr: @conflicts + @passed_over }
 }
 
 fn with_model_election(scene: fn()) {
@@ -267,8 +282,27 @@ fn expect_conflicts(imported: CommandResult, batch: [Sent], all: [Sent], standin
     other.conflict() == sent.conflict() and other.report() != sent.report()
   }))
 
-  for line in imported.stderr.lines() { expect disputed.any(sent => sent.conflict() == "{line}\n") }
-  expect imported.exit_code == if imported.stderr == "" { 0 } else { 4 }
+  conflicts = without_outdated_lines(imported.stderr, batch, all)
+  for line in conflicts.lines() { expect disputed.any(sent => sent.conflict() == "{line}\n") }
+  expect imported.exit_code == if conflicts == "" { 0 } else { 4 }
+}
+
+// The messages may end with one line for each place where someone sent a higher revision than any
+// in this file, in the file's order.
+fn without_outdated_lines(errors: Str, batch: [Sent], all: [Sent]) -> Text {
+  var rest = errors
+  for here in batch.group_by(sent => sent.place).values().reversed() {
+    higher = all.filter(other => here.all(sent => {
+      other.place == sent.place and other.revision > sent.revision
+    }))
+
+    lines = higher.map(other => outdated_line(here, other.revision))
+    if lines.first_where(line => rest.ends_with(line)) is some(line) {
+      rest = rest.trim_suffix(line)
+    }
+  }
+
+  rest
 }
 
 // Three importers and a reader start at about the same time. The reader's result comes last.

@@ -62,6 +62,15 @@ expect_exit 0 "$PROGRAM" import wide votes.csv
 expect_exit 0 "$PROGRAM" show wide
 expect_text out 'Ada leads by 5,000, with 0 outstanding.'
 
+# Every outdated place is named, however many there are.
+sed 's/,1,final/,0,final/' votes.csv > stale.csv
+expect_exit 0 "$PROGRAM" import wide stale.csv
+seq -f 'totals: A/B/%g is at revision 1, so revision 0 is outdated' 5000 | cmp - err
+
+# Losing those lines doesn't change the exit code.
+head -2 stale.csv | "$PROGRAM" import wide - > out 2> /dev/full
+expect_text out '1 outdated'
+
 echo '{' > site/nation/page.json
 expect_exit 3 "$PROGRAM" audit site
 
