@@ -101,6 +101,9 @@ for every place, the site took 830 MB.
 - Pages are only published while a journal entry is being carried. An entry is only removed after its
   climb has returned and its reports have been checked for conflicts. An import that gets to its end works
   out an exit code of 4 just when one of its own reports met a different one of the same revision.
+- An import that gets to its end works out that a place is outdated just when it has reports for that place,
+  and all of them were outdated. The two numbers are its highest revision for that place, and the higher one
+  that this report was judged against. Finishing an abandoned change names no outdated places.
 - The lead that's worked out for readers names the candidate with the most votes, and its margin is their
   gap to the nearest rival. It's secure just when that exceeds the outstanding votes. However those fall,
   nobody catches up with a secure leader.
@@ -127,8 +130,8 @@ each of its places.
 - That a copy without its empty folders works just as the site does. src/copies.tests runs the same
   commands on both.
 - Reading CSV, that every line is parsed and its report goes to that line's place, the rules for names, the
-  first pages' rows, the printed tables and JSON, the messages about conflicts, the exit code of `recover`,
-  and what `audit` finds and counts.
+  first pages' rows, the printed tables and JSON, the wording and order of the messages about conflicts and
+  outdated places, the exit code of `recover`, and what `audit` finds and counts.
 
 src/model.tests compares every region with a plain model, for three candidates, with conflicts, with deaths,
 and with several importers at once.

@@ -139,6 +139,16 @@ fn import_reports(site: Site, reports: cli.FileOrDash) -> u8 {
     }
   }
 
+  // It looks for outdated places once, among those same changes.
+  claim report_outdated.calls.size <= 1
+  claim if succeeds {
+    any journal.record(_, recorded) returned entry {
+      any journal.Entry.carry(carried) returned outcomes {
+        identical(carried, entry) and outdated.places(recorded, outcomes) returned _
+      }
+    }
+  }
+
   batch = changes.read(site, read_input(reports.path()))
 
   // Trouble with someone else's change is reported, but it doesn't stop or fail this one.
@@ -158,6 +168,9 @@ fn recover(site: Site) -> u8 { finish_abandoned(site, waits: [0s, forever]) }
 // Goes through the journal once for each of `waits`, and waits that long for each importer that's
 // still alive. Returns the exit code.
 fn finish_abandoned(site: Site, waits: [Duration]) -> u8 {
+  // A report that's outdated now may have been applied before its importer died.
+  claim report_outdated never called
+
   var exit_code: u8 = 0, failed_slots = Set<Text>()
   for wait in waits {
     for slot in journal.slots(site) {

@@ -10,13 +10,45 @@ pub data Gap { highest: Revision, standing: Revision }
 pub fn places(batch: [Change], outcomes: [Outcome]) -> Map<Region, Gap> {
   require outcomes.size == batch.size
 
+  // A place is named just when the batch has reports for it, and all of them were outdated.
+  claim every place: Region {
+    result.has(place)
+      == ((any change in batch { change.place == place })
+        and every at, change in batch { change.place != place or outcomes[at] is :outdated(_) })
+  }
+
+  // Both numbers come from one report for that place, and it has no higher one.
+  claim every place, gap in result {
+    any at, change in batch {
+      change.place == place
+        and change.report.revision == gap.highest
+        and outcomes[at] == :outdated(gap.standing)
+    }
+  }
+
+  claim every change in batch {
+    if result.get(change.place) is some(gap) { change.report.revision <= gap.highest }
+  }
+
   var current = Set<Region>()
   for at, change in batch {
+    invariant every place: Region {
+      current.has(place) == any done in 0..at {
+        batch[done].place == place and outcomes[done] is not :outdated(_)
+      }
+    }
+
     if outcomes[at] is not :outdated(_) { current.add(change.place) }
   }
 
   var gaps = Map<Region, Gap>()
   for at, change in batch {
+    invariant every place, _ in gaps { not current.has(place) }
+    invariant every done in batch[..at] {
+      current.has(done.place)
+        or (gaps.get(done.place) is some(gap) and done.report.revision <= gap.highest)
+    }
+
     :outdated(standing) = outcomes[at] else continue
     if current.has(change.place) { continue }
     if gaps.get(change.place) is some(gap) and gap.highest >= change.report.revision { continue }
