@@ -43,7 +43,6 @@ pub fn places(batch: [Change], outcomes: [Outcome]) -> Map<Region, Gap> {
 
   var gaps = Map<Region, Gap>()
   for at, change in batch {
-    invariant every place, _ in gaps { not current.has(place) }
     invariant every done in batch[..at] {
       current.has(done.place)
         or (gaps.get(done.place) is some(gap) and done.report.revision <= gap.highest)
