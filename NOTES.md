@@ -11,6 +11,12 @@
 7. A copy that has all of a site's files works just as the site does, whichever empty folders it lacks.
 8. An import that reaches its end names a place as outdated just when all of its own reports for that
    place were outdated.
+9. A lead is called secure only if it would be secure whichever content of each open dispute were the
+   true one.
+10. The same reports end in the same votes, outstanding votes and disputed places, whatever their order,
+    however often they're sent, and whichever importers die and are finished by others.
+11. The outstanding votes that `pending` lists add up to those of the page that it names, even while
+    importers are at work.
 
 ## Other rules that a user would notice
 - A site holds one contest, and its map and candidates are fixed by `init`.
@@ -23,17 +29,31 @@
   in a number isn't taken for a lower count.
 - One bad line refuses a whole file: an unknown place, more votes than voters, or a withdrawal with votes.
   A conflict doesn't, and the file's other reports are applied.
-- The first content of a revision stays, and a second is a conflict, which takes a higher revision to
-  settle. Readers aren't told, so a lead can be called secure on a disputed report.
+- A conflict makes its place disputed. The place keeps each different content (status and votes) of that
+  revision, in order of arrival, and each new one makes one version. Sending one again makes none: the
+  first counts as repeated, and any other as conflicting. Any higher revision settles the dispute, even a
+  withdrawal.
+- A disputed place counts the fewest votes that any content gives each candidate. If every content is
+  final, its outstanding votes are the largest content's sum less those counted. Otherwise they're its
+  electorate less those counted.
+- A dispute climbs like a correction, so a page only knows of those in the versions that it names. A
+  conflict from before disputes were kept becomes one when it's sent again, or its import is finished.
+- To `audit`, it's damage if a version's count of disputes is wrong, or if a place's version does anything
+  but bring one content of a higher revision, or add one new content after those that it had.
+- `pending` chooses a page as `show` does, and lists every place at or below it that isn't final and
+  undisputed, even with 0 outstanding. The most outstanding come first, and ties are in the order of
+  `show --depth 3`. Its counts have commas, but versions and revisions don't. A damaged page on the way
+  gives exit code 3 and no list.
 - A revision may jump by any amount, since feeds use timestamps.
 - A place that's named as outdated gets one line on standard error, with the file's highest revision for it
   and the revision that stood when that report was judged. If the file has that revision twice, the first
   counts. These lines follow any about conflicts, in the order that the places first appear in the file,
   and don't affect the exit code. Finishing an abandoned change prints none.
 - A withdrawal needs a higher revision than what it withdraws, and a yet higher one reports the place again.
-- The outstanding votes are the whole electorate of a place that hasn't reported or has withdrawn its
-  report, everyone who isn't counted yet at a place whose report is partial, and nobody at a place whose
-  report is final. So a lead that was secure can open again after a correction or a withdrawal.
+- Without a dispute, the outstanding votes are the whole electorate of a place that hasn't reported or has
+  withdrawn its report, everyone who isn't counted yet at a place whose report is partial, and nobody at a
+  place whose report is final. So a lead that was secure can open again after a correction, a withdrawal
+  or a conflict.
 - A lead that only equals the outstanding votes isn't secure, since it could become a tie. In a tie nobody
   leads. An unopposed candidate's lead is all of their votes.
 - Old versions are kept for ever, so that every total can be traced to the versions that it names.
