@@ -2,6 +2,7 @@
 import ./failures { Damaged }
 import ./pages { Page }
 import ./regions { Name, Region, nation }
+import ./reports { Report }
 import ./sites { Site }
 import ./tallies { Tally }
 
@@ -52,8 +53,11 @@ fn check_rows(page: Page, child_totals: Map<Name, List<Tally>>) {
 }
 
 fn check_order(earlier: Page, page: Page) {
-  if earlier.report is some(held)
-      and not (page.report is some(report) and report.revision > held.revision) {
+  if (page.report?.revision else -1) > (earlier.report?.revision else -1) {
+    if page.rivals is not none {
+      fail fault(page, "is disputed as soon as its revision begins")
+    }
+  } else if earlier.report is not none and not adds_one(earlier.contents(), page.contents()) {
     fail fault(page, "has no higher revision than the version before it")
   }
 
@@ -61,6 +65,11 @@ fn check_order(earlier: Page, page: Page) {
     held = earlier.rows.get(name) else panic("both versions have a row for each child")
     if row.version < held.version { fail fault(page, "went back to an older {name}") }
   }
+}
+
+// Without a higher revision, a place's next version has the same contents and then a new one.
+fn adds_one(held: [Report], contents: [Report]) -> Bool {
+  contents.last() is some(added) and contents == held + [added] and not held.has(added)
 }
 
 fn fault(page: Page, reason: Str) -> Damaged {

@@ -4,7 +4,7 @@
 // repeat, since a page only ever takes what's newer than it has.
 import ./changes { Change }
 import ./failures { Damaged }
-import ./pages { Page, Row }
+import ./pages { Page, Row, contents_of }
 import ./regions { Name, Region, nation }
 import ./reports { Outcome, Report }
 import ./sites { Site, Turn }
@@ -113,6 +113,14 @@ fn deliver(site: Site, place: Region, report: Report) -> Outcome {
 
   claim if succeeds and result == :applied {
     any Turn.publish(_, next) returned _ { next.region == place and next.report == report }
+  }
+
+  // A conflicting report is published too, unless the place has that content already.
+  claim if succeeds and result == :conflicting {
+    any Site.take_turn(_, _) returned turn { contents_of(turn.page).has(report) }
+      or any Turn.publish(_, next) returned _ {
+        next.region == place and contents_of(next).has(report)
+      }
   }
 
   turn = site.take_turn(place)

@@ -110,7 +110,7 @@ test "whoever finishes an abandoned change reports its conflict, once" with scen
     }
 
     expect run_command("recover site") == CommandResult {}
-    expect run_command("show site Utah").stdout.contains("Ada leads by 2, with 0 outstanding")
+    expect run_command("show site Utah").stdout.contains("Nobody leads, with 2 outstanding")
   })
 }
 

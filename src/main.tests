@@ -130,19 +130,26 @@ test "reports climb to the nation, in one version for each region" with scenario
   })
 }
 
-test "repeats, older revisions and conflicts change nothing" with scenarios {
+test "repeats and older revisions change nothing, and nor does a conflict that's sent again"
+    with scenarios {
   with_election(() => {
     expect import_lines(["Utah,Provo,West,2,final,7,2"]).exit_code == 0
     shown = run_command("show site")
     expect import_lines(["Utah,Provo,West,2,final,7,2", "Utah,Provo,West,1,withdrawn,0,0"])
       == CommandResult { stdout: "0 applied, 1 repeated, 1 outdated, 0 conflicting\n" }
-    expect import_lines(["Utah,Provo,West,2,final,2,7"]) == CommandResult {
+    expect run_command("show site") == shown
+
+    conflict = CommandResult {
       exit_code: 4,
       stdout: "0 applied, 0 repeated, 0 outdated, 1 conflicting\n",
       stderr: "totals: Utah/Provo/West already has a different revision 2\n",
     }
 
-    expect run_command("show site") == shown
+    expect import_lines(["Utah,Provo,West,2,final,2,7"]) == conflict
+    disputed = run_command("show site")
+    expect disputed.stdout.starts_with("Nation, version 2\n")
+    expect import_lines(["Utah,Provo,West,2,final,2,7"]) == conflict
+    expect run_command("show site") == disputed
   })
 }
 

@@ -31,9 +31,17 @@ data Sent { place: Place, revision: Revision, status: Status, cy: Votes, ada: Vo
 type Batch = List<Sent> where it.size <= 5
 
 // What the JSON says of a region, apart from its rows and its version.
-data View { region: Names, candidates: List<Text>, total: Total, report: Report?, lead: Lead? }
+data View {
+  region: Names,
+  candidates: List<Text>,
+  total: Total,
+  report: Report?,
+  rivals: List<Report> = [],
+  lead: Lead?,
+}
+
 data Names { names: List<Text> }
-data Total { electorate: Int, outstanding: Int, votes: List<Int> }
+data Total { electorate: Int, outstanding: Int, votes: List<Int>, disputed: Int = 0 }
 data Report { revision: Int, status: Status, votes: List<Int> }
 data Lead { candidate: Text, margin: Int, is_secure: Bool }
 data Versioned { version: Int }
@@ -60,21 +68,38 @@ fn file_of(batch: [Sent]) -> Text {
   text
 }
 
-// The report that stands at each place that has one.
-type Standing = Map<Place, Report>
+// The contents of the revision that stands at each place that has one, in order of arrival.
+type Standing = Map<Place, List<Report>>
+
+fn contents_at(standing: Standing, place: Place) -> List<Report> { standing.get(place) else [] }
+
+fn revision_at(standing: Standing, place: Place) -> Int {
+  contents_at(standing, place).first()?.revision else -1
+}
 
 fn view_of(standing: Standing, region: Str) -> View {
-  var total = Total { electorate: 0, outstanding: 0, votes: [0, 0, 0] }, report: Report? = none
+  var total = Total { electorate: 0, outstanding: 0, votes: [0, 0, 0] }, own = List<Report>()
   for place in Place.all.filter(place => place.path.starts_with(region)) {
-    held = standing.get(place) else Report { revision: 0, status: :partial, votes: [0, 0, 0] }
+    contents = standing.get(place) else [Report { revision: 0, status: :partial, votes: [0, 0, 0] }]
+    counted = [0, 1, 2].map(at => contents.map(content => content.votes[at]).sorted()[0])
+    largest = contents.map(content => content.votes.sum()).sorted()[contents.size - 1]
+    is_final = contents.all(content => content.status == :final)
     total.electorate += place.electorate
-    if held.status != :final { total.outstanding += place.electorate - held.votes.sum() }
-    for at, count in held.votes { total.votes[at] += count }
-    if place.path == region { report = standing.get(place) }
+    total.outstanding += (if is_final { largest } else { place.electorate }) - counted.sum()
+    for at, count in counted { total.votes[at] += count }
+    if contents.size > 1 { total.disputed += 1 }
+    if place.path == region { own = contents_at(standing, place) }
   }
 
   names = region.split('/').filter(name => name != "").map(name => Text(name))
-  View { region: Names { names }, candidates, total, report, lead: lead_of(total) }
+  View {
+    region: Names { names },
+    candidates,
+    total,
+    report: own.first(),
+    rivals: if own.is_empty() { [] } else { copy own[1..] },
+    lead: lead_of(total),
+  }
 }
 
 fn lead_of(total: Total) -> Lead? {
@@ -94,23 +119,27 @@ data Outcome { summary: Text, conflicts: Text, passed_over: Text }
 
 fn Model.take_file(edit self, batch: [Sent]) -> Outcome {
   var applied = List<Place>(), repeated = 0, outdated = List<Place>(), conflicts = List<Text>()
+  var contested = List<Place>()
   for sent in batch {
-    held = @standing.get(sent.place)
-    held_revision = held?.revision else -1
+    held = contents_at(@standing, sent.place)
+    held_revision = revision_at(@standing, sent.place)
     if sent.revision > held_revision {
       applied.push(sent.place)
-      @standing[sent.place] = sent.report()
+      @standing[sent.place] = [sent.report()]
     } else if sent.revision < held_revision {
       outdated.push(sent.place)
-    } else if held == sent.report() {
+    } else if held[0] == sent.report() {
       repeated += 1
     } else {
       conflicts.push(sent.conflict())
+      if held.has(sent.report()) { continue }
+      contested.push(sent.place)
+      @standing[sent.place].push(sent.report())
     }
   }
 
   for at, region in regions {
-    count = applied.count(place => place.path.starts_with(region))
+    count = (applied + contested).count(place => place.path.starts_with(region))
     @versions[at] += if Place.all.any(place => place.path == region) {
       count
     } else {
@@ -121,7 +150,7 @@ fn Model.take_file(edit self, batch: [Sent]) -> Outcome {
   var passed_over = ""
   for place, sent in batch.group_by(sent => sent.place) {
     if outdated.count(other => other == place) == sent.size {
-      passed_over.add(outdated_line(sent, @standing[place].revision))
+      passed_over.add(outdated_line(sent, revision_at(@standing, place)))
     }
   }
 
@@ -173,10 +202,10 @@ fn views_in(shown: CommandResult) -> List<View> {
 }
 
 fn standing_in(views: [View]) -> Standing {
-  var standing = Map<Place, Report>()
+  var standing = Map<Place, List<Report>>()
   for view in views {
     place = Place.all.first_where(place => place.path == view.region.names.join("/")) else continue
-    if view.report is some(report) { standing[place] = report }
+    if view.report is some(report) { standing[place] = [report] + view.rivals }
   }
 
   standing
@@ -260,21 +289,22 @@ test "every region agrees with the model after each death" (deaths: Deaths) with
   })
 }
 
-// Of two reports with one revision, either may be the first to come.
+// Each place has every content of its highest revision, once. Any may be the first to come.
 fn is_newest_of(standing: Standing, all: [Sent]) -> Bool {
   Place.all.all(place => {
-    here = all.filter(sent => sent.place == place)
-    held = standing.get(place) else return here.is_empty()
-    here.any(sent => sent.report() == held) and here.all(sent => sent.revision <= held.revision)
+    here = all.filter(sent => sent.place == place).map(sent => sent.report())
+    newest = Set.of(here.filter(report => here.all(other => other.revision <= report.revision)))
+    held = contents_at(standing, place)
+    held.size == newest.size and Set.of(held) == newest
   })
 }
 
-// An importer names each of its reports that lost to another of the same revision and would
-// otherwise stand, and it names no report that nothing contradicts.
+// An importer names each of its reports that came after another of the revision that stands, and it
+// names no report that nothing contradicts.
 fn expect_conflicts(imported: CommandResult, batch: [Sent], all: [Sent], standing: Standing) {
   for sent in batch {
-    if standing.get(sent.place) is some(held) and held.revision == sent.revision {
-      expect held == sent.report() or imported.stderr.contains(sent.conflict())
+    if revision_at(standing, sent.place) == sent.revision {
+      expect standing[sent.place][0] == sent.report() or imported.stderr.contains(sent.conflict())
     }
   }
 
@@ -359,7 +389,10 @@ test "when one of them is killed, the rest arrive, and its file is applied whole
     early = views_in(run_command(show_all))
     arrived = standing_in(early)
     expect early == views_of(arrived)
-    expect survivors.all(sent => (arrived.get(sent.place)?.revision else -1) >= sent.revision)
+    expect survivors.all(sent => {
+      revision_at(arrived, sent.place) > sent.revision
+        or contents_at(arrived, sent.place).has(sent.report())
+    })
 
     recovered = run_command("recover site")
     expect recovered.exit_code == if recovered.stderr.contains("already has") { 4 } else { 0 }

@@ -24,7 +24,28 @@ fn parent() -> Page {
 test "a correction replaces the report, and the old one can't come back" {
   page = reported(reported(place(10), final(1, [4, 3])), final(5, [3, 4]))
   expect page.version == 2 and page.total.votes == [3, 4] and page.total.outstanding == 0
-  expect page.with_report(final(each(1, 5), [4, 3])) is none
+  expect page.with_report(each(final(1, [4, 3]), final(5, [3, 4]))) is none
+}
+
+fn disputed_place() -> Page {
+  reported(reported(place(10), final(2, [4, 3])), final(2, [3, 5]))
+}
+
+test "each new content of a revision makes one version, and is kept in order" {
+  page = disputed_place()
+  expect page.version == 2 and page.total.votes == [3, 3] and page.total.outstanding == 2
+  expect page.with_report(each(final(2, [4, 3]), final(2, [3, 5]), final(1, [1, 1]))) is none
+
+  // This one leaves the total as it was.
+  next = reported(page, final(2, [4, 4]))
+  expect next.version == 3 and next.total == page.total and next.total.disputed == 1
+  expect next.report == final(2, [4, 3]) and next.rivals == [final(2, [3, 5]), final(2, [4, 4])]
+}
+
+test "any higher revision settles a dispute" {
+  report = each(final(3, [4, 3]), Report { revision: 3, status: :withdrawn, votes: [0, 0] })
+  page = reported(disputed_place(), report)
+  expect page.contents() == [report] and page.total == reported(place(10), report).total
 }
 
 test "a withdrawal makes the whole place outstanding again" {

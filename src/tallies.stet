@@ -6,16 +6,18 @@ pub const max_count = 1_000_000_000_000_000
 
 pub type Count = Int where 0 <= it <= max_count
 
-// `votes` has a count for each candidate. `outstanding` is the most votes that may still come.
+// `votes` has a count for each candidate. `outstanding` is the most votes that may still come, and
+// `disputed` is the number of places whose reports contradict each other.
 pub type Tally {
   pub readonly electorate: Count,
   pub readonly outstanding: Count,
   pub readonly votes: List<Count>,
+  pub readonly disputed: Count = 0,
 }
   // No voter is counted twice, or is both counted and outstanding.
   claim @votes.sum() + @outstanding <= @electorate
 
-pub Tally is Json
+pub Tally is Json { omits_defaults = true }
 
 pub data Lead { candidate: Size, margin: Count, is_secure: Bool }
 
@@ -29,6 +31,7 @@ pub fn Tally.counted(electorate: Count, votes: [Count], is_final: Bool) -> Tally
   claim if result is some(tally) {
     tally.electorate == electorate
       and tally.votes == votes
+      and tally.disputed == 0
       and tally.outstanding == if is_final { 0 } else { electorate - votes.sum() }
   }
 
@@ -38,17 +41,44 @@ pub fn Tally.counted(electorate: Count, votes: [Count], is_final: Bool) -> Tally
   Tally { electorate, outstanding: if is_final { 0 } else { uncounted }, votes }
 }
 
-// Returns none if a part has another number of candidates, or the electorate is too large to count.
+// One place's tally when either this or `rival` may be the truth. It counts the votes that both
+// have, and any others that either has or may yet get are outstanding.
+pub fn Tally.disputed_by(self, rival: Tally) -> Tally {
+  require rival.electorate == @electorate, rival.votes.size == @votes.size
+  claim result.electorate == @electorate and result.disputed == 1
+  claim result.votes.size == @votes.size
+    and every at in 0..@votes.size { result.votes[at] == min(@votes[at], rival.votes[at]) }
+  claim result.votes.sum() + result.outstanding
+    == max(@votes.sum() + @outstanding, rival.votes.sum() + rival.outstanding)
+
+  var votes = List<Count>(), unsure = @outstanding, rival_unsure = rival.outstanding
+  for at, count in @votes {
+    invariant votes.sum() + unsure == @votes[..at].sum() + @outstanding
+    invariant votes.sum() + rival_unsure == rival.votes[..at].sum() + rival.outstanding
+
+    sure = min(count, rival.votes[at])
+    votes.push(sure)
+    unsure += count - sure
+    rival_unsure += rival.votes[at] - sure
+  }
+
+  Tally { electorate: @electorate, outstanding: max(unsure, rival_unsure), votes, disputed: 1 }
+}
+
+// Returns none if a part has another number of candidates, or there are too many voters or disputes
+// to count.
 pub fn Tally.sum(parts: [Tally], candidate_count: Size) -> Tally? {
   claim (result is not none)
     == (parts.all(part => part.votes.size == candidate_count)
-      and parts.sum(part => part.electorate) <= max_count)
+      and parts.sum(part => part.electorate) <= max_count
+      and parts.sum(part => part.disputed) <= max_count)
   claim if result is some(total) { is_sum(total, parts) and total.votes.size == candidate_count }
 
   var total = Tally.uncounted(0, candidate_count)
   for part in parts {
     if part.votes.size != candidate_count { return none }
     if total.electorate + part.electorate > max_count { return none }
+    if total.disputed + part.disputed > max_count { return none }
     total = total.plus(part)
   }
 
@@ -58,6 +88,7 @@ pub fn Tally.sum(parts: [Tally], candidate_count: Size) -> Tally? {
 spec fn is_sum(total: Tally, parts: [Tally]) -> Bool {
   total.electorate == parts.sum(part => part.electorate)
     and total.outstanding == parts.sum(part => part.outstanding)
+    and total.disputed == parts.sum(part => part.disputed)
     and every at in 0..total.votes.size {
       total.votes[at] == parts.sum(part => part.votes.get(at) else 0)
     }
@@ -65,6 +96,7 @@ spec fn is_sum(total: Tally, parts: [Tally]) -> Bool {
 
 fn Tally.plus(self, other: Tally) -> Tally {
   require other.votes.size == @votes.size, @electorate + other.electorate <= max_count
+  require @disputed + other.disputed <= max_count
 
   var votes = List<Count>()
   for at, count in @votes { votes.push(count + other.votes[at]) }
@@ -73,6 +105,7 @@ fn Tally.plus(self, other: Tally) -> Tally {
     electorate: @electorate + other.electorate,
     outstanding: @outstanding + other.outstanding,
     votes,
+    disputed: @disputed + other.disputed,
   }
 }
 
