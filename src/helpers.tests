@@ -43,6 +43,9 @@ pub fn with_full_count(scene: fn()) {
 // After that count, this gives Bo the lead.
 pub const correction = "Ohio,Dayton,South,2,final,10,150"
 
+// So would this, if it didn't have the revision that South has already.
+pub const rival = "Ohio,Dayton,South,1,final,10,150"
+
 pub fn refusal(message: Str) -> CommandResult {
   CommandResult { exit_code: 1, stderr: "totals: {message}\n" }
 }

@@ -5,6 +5,7 @@ import printf
 import unicode
 import ./pages { Page }
 import ./regions { Name }
+import ./reports { Report }
 import ./tallies { Count, Tally, is_ahead, is_margin }
 
 data JsonPage { page: format.Flat<Page>, lead: NamedLead? }
@@ -24,7 +25,7 @@ pub fn table_text(page: Page) -> Text {
   lines.push(cells("Total", "", page.total))
   alignments =
     List.filled_by(lines[0].size, at => if at == 0 { unicode.Align.left } else { :right })
-  "{heading(page)}\n{unicode.format_table(lines, alignments)}{verdict(page)}\n"
+  "{heading(page)}\n{unicode.format_table(lines, alignments)}{verdict(page)}\n{disputes(page)}"
 }
 
 // A direction mark in a name would otherwise reverse the numbers that follow it. format_table does
@@ -34,7 +35,11 @@ fn shown(name: Str) -> Text { printf.replace_control_chars(name) }
 fn heading(page: Page) -> Text {
   title = "{shown(page.region.title())}, version {page.version}"
   report = page.report else return title
-  "{title}: revision {report.revision}, {report.status.name}"
+  "{title}: revision {report.revision}, {status_word(page, report)}"
+}
+
+fn status_word(page: Page, report: Report) -> Str {
+  if page.rivals is none { report.status.name } else { "disputed" }
 }
 
 fn cells(label: Str, version: Str, tally: Tally) -> List<Text> {
@@ -51,6 +56,11 @@ fn verdict(page: Page) -> Text {
   lead = named_lead(page) else return "Nobody leads, {outstanding}."
   outlook = if lead.is_secure { "The lead is secure" } else { "The lead could still change" }
   "{shown(lead.candidate)} leads by {lead.margin.with_commas()}, {outstanding}. {outlook}."
+}
+
+fn disputes(page: Page) -> Text {
+  if page.total.disputed == 0 { return "" }
+  "{page.total.disputed.with_noun("place is", "places are")} disputed.\n"
 }
 
 fn named_lead(page: Page) -> NamedLead? {

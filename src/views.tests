@@ -1,5 +1,4 @@
 import ./regions { Region }
-import ./reports { Report }
 
 fn partial_page(take votes: List<Count>) -> Page {
   first = Page.for_place(Region { names: ["Ohio", "Dayton", "North"] }, ["Ada", "Bo"], 2000)
