@@ -135,3 +135,104 @@ test "any one number or name that's changed in any page is found" with scenarios
     }
   })
 }
+
+const west = "{provo}/regions/West"
+
+// West's versions 1 to 4 each bring one of these contents. The last two leave its total as it was.
+fn with_dispute(scene: fn()) {
+  with_election(() => {
+    expect import_lines([
+      "Utah,Provo,West,1,final,7,2", "Utah,Provo,West,1,final,2,7", "Utah,Provo,West,1,final,3,3",
+      "Utah,Provo,West,1,final,4,4",
+    ]).exit_code == 4
+    expect run_command("audit site").exit_code == 0
+    scene()
+  })
+}
+
+fn rivals_json(votes: [Str]) -> Text {
+  reports = votes.map(each => `{"revision":1,"status":"final","votes":[` + each + "]}")
+  `"rivals":[` + reports.join(",") + "]"
+}
+
+const west_rivals: [Str] = ["2,7", "3,3", "4,4"]
+
+test "a content that's dropped, altered, moved or doubled is found" with scenarios {
+  rivals: List<Str> = each(
+    ["2,7", "3,3"],
+    ["2,7", "4,4"],
+    ["2,7"],
+    ["2,7", "3,4", "4,4"],
+    ["3,3", "2,7", "4,4"],
+    ["2,7", "4,4", "3,3"],
+    ["2,7", "3,3", "3,3"],
+    ["2,7", "3,3", "4,4", "5,4"],
+  )
+  with_dispute(() => {
+    file = "{west}/page.json"
+    write_file(file, contents(file).replace(rivals_json(west_rivals), rivals_json(rivals)))
+    expect_fault("version 4 of Utah/Provo/West has no higher revision than the version before it")
+  })
+}
+
+test "a first content that's altered is found" with scenarios {
+  with_dispute(() => {
+    file = "{west}/page.json"
+    write_file(file, contents(file).replace("[7,2]", "[6,2]"))
+    expect_fault("version 4 of Utah/Provo/West has no higher revision than the version before it")
+  })
+}
+
+test "a higher revision that doesn't settle the dispute is found" with scenarios {
+  with_dispute(() => {
+    file = "{west}/page.json"
+    write_file(file, contents(file).replace(`"revision":1`, `"revision":2`))
+    expect_fault("version 4 of Utah/Provo/West is disputed as soon as its revision begins")
+  })
+}
+
+test "a disputed page that breaks the rules for counting is never shown" with scenarios {
+  (sound, damaged): (Text, Text) = each(
+    (`,"disputed":1`, ""),
+    (`"disputed":1`, `"disputed":2`),
+    (`"outstanding":5`, `"outstanding":4`),
+    (`"outstanding":5`, `"outstanding":6`),
+    (`"outstanding":5,"votes":[2,2]`, `"outstanding":4,"votes":[3,2]`),
+    (`"outstanding":5,"votes":[2,2]`, `"outstanding":6,"votes":[1,2]`),
+    (`"final","votes":[4,4]`, `"partial","votes":[4,4]`),
+    (`1,"status":"final","votes":[4,4]`, `2,"status":"final","votes":[4,4]`),
+    ("[4,4]", "[4]"),
+    ("[4,4]", "[7,2]"),
+    (rivals_json(west_rivals), rivals_json([])),
+    (",{rivals_json(west_rivals)}", ""),
+  )
+  with_dispute(() => {
+    file = "{west}/page.json"
+    write_file(file, contents(file).replace(sound, damaged))
+    result = run_command(each("audit site", "show site Utah/Provo/West"))
+    expect result.exit_code == 3 and result.stdout == ""
+    expect result.stderr.starts_with("totals: a page of Utah/Provo/West is damaged: ")
+  })
+}
+
+test "a parent's count of disputes has to match its rows, and they their children" with scenarios {
+  count = each("", `,"disputed":2`)
+  with_dispute(() => {
+    file = "{provo}/page.json"
+    sound = contents(file)
+    write_file(file, sound.replace(`,"disputed":1},"rows"`, count + `},"rows"`))
+    expect run_command("audit site").stderr.starts_with("totals: a page of Utah/Provo is damaged: ")
+    write_file(file, sound.replace(`,"disputed":1`, count))
+    expect_fault("version 1 of Utah/Provo doesn't match version 4 of West")
+  })
+}
+
+test "a dispute that's counted where there's none is found" with scenarios {
+  file = "{west}/{each("version-0.json", "version-1.json")}"
+  with_dispute(() => {
+    write_file(file, contents(file).replace(`]},"rows"`, `],"disputed":1},"rows"`))
+    result = run_command("audit site")
+    expect result.exit_code == 3
+    expect result.stderr.starts_with("totals: a page of Utah/Provo/West is damaged: ")
+  })
+}
