@@ -1,6 +1,7 @@
 // Places that were sent different reports of one revision.
-import server/scenarios { CommandResult, run_command }
-import ./helpers { import_lines, rival, with_full_count }
+import sim
+import server/scenarios { CommandResult, kill, power_loss, read_file, run_command }
+import ./helpers { expect_settled, import_lines, rival, with_full_count }
 
 const south_conflict = "totals: Ohio/Dayton/South already has a different revision 1\n"
 
@@ -103,5 +104,77 @@ test "a lead that no content could overturn stays secure" with scenarios {
     expect import_lines(["Ohio,Dayton,South,1,final,149,11"]).exit_code == 4
     expect run_command("show site").stdout
       .ends_with("Ada leads by 89, with 1 outstanding. The lead is secure.\n1 place is disputed.\n")
+  })
+}
+
+// This is South's page as it was saved before disputes were kept.
+const old_south = `{"region":{"names":["Ohio","Dayton","South"]},"version":1,`
+  + `"candidates":["Ada","Bo"],"total":{"electorate":200,"outstanding":0,"votes":[150,10]},`
+  + `"rows":{},"report":{"revision":1,"status":"final","votes":[150,10]}}`
+
+test "a page without a dispute is saved as it always was, and can become disputed" with scenarios {
+  south = "site/nation/regions/Ohio/regions/Dayton/regions/South"
+  with_full_count(() => {
+    expect read_file("{south}/page.json") == old_south
+    expect import_lines([rival]).exit_code == 4
+    expect read_file("{south}/version-1.json") == old_south
+  })
+}
+
+const third = "Ohio,Dayton,South,1,final,20,160"
+
+// South has one version for each of its three contents, and the nation has the last of them.
+fn expect_three_contents() {
+  shown = run_command("show site --depth 3").stdout
+  expect shown.contains(
+    "Bo leads by 50, with 160 outstanding. The lead could still change.\n1 place"
+  )
+  expect shown.contains("Ohio/Dayton/South, version 3: revision 1, disputed\n")
+  expect_settled()
+}
+
+test "wherever its importer dies, each new content makes one version" with scenarios {
+  set_time_limit(10m)
+  run_as_written()
+  cuts_power = each(false, true)
+  with_full_count(() => {
+    untouched = run_command("show site Ohio/Dayton/South")
+    operation = each(1..=250)
+    (_, died) = sim.pause_at_file_operation(
+      operation,
+      1s,
+      () => import_lines([rival, third]),
+      _ => if cuts_power { power_loss() } else { kill() },
+    )
+
+    if operation == 250 { expect died is none }  // So no operation was left out.
+    expect run_command("audit site").exit_code == 0
+    is_unfinished = read_file("site/journal/0/changes.json") is not none
+    expect run_command("recover site").exit_code == if is_unfinished { 4 } else { 0 }
+    if is_unfinished or run_command("show site Ohio/Dayton/South") != untouched {
+      expect_three_contents()
+    }
+
+    expect import_lines([third, rival]).exit_code == 4
+    expect_three_contents()
+  })
+}
+
+test "however two importers overlap, the place keeps each of their contents once" with scenarios {
+  set_time_limit(10m)
+  run_as_written()
+  pause = each(20ms, 1s)
+  with_full_count(() => {
+    operation = each(1..=200)
+    (first, second) = sim.pause_at_file_operation(
+      operation,
+      pause,
+      () => import_lines([rival]),
+      _ => import_lines([third, rival]),
+    )
+
+    if operation == 200 { expect second is none }  // So no operation was left out.
+    expect first.exit_code == 4 and (second else import_lines([third, rival])).exit_code == 4
+    expect_three_contents()
   })
 }

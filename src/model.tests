@@ -3,7 +3,7 @@ import json { Json }
 import sim
 import tasks
 import server/scenarios { CommandResult, kill, power_loss, read_file, run_command, wait }
-import ./helpers { expect_settled, with_map }
+import ./helpers { expect_settled, remove_tree, with_map }
 
 // Names come again in other towns and states. Electorates are small, so that ties are common.
 table Place    | path: Str           | electorate: Int {
@@ -181,11 +181,15 @@ fn Outcome.of_import(self) -> CommandResult {
   CommandResult { exit_code: @exit_code(), stdout: @summary, stderr: @conflicts + @passed_over }
 }
 
-fn with_model_election(scene: fn()) {
+fn init_model_election() {
   lines = Place.all.map(place => "{place.path.replace("/", ",")},{place.electorate}\n")
+  map = "state,town,place,electorate\n{lines.join("")}"
+  expect run_command("init site - -c {candidates.join(" -c ")}", input: map).exit_code == 0
+}
+
+fn with_model_election(scene: fn()) {
   with_map(() => {
-    map = "state,town,place,electorate\n{lines.join("")}"
-    expect run_command("init site - -c {candidates.join(" -c ")}", input: map).exit_code == 0
+    init_model_election()
     scene()
   })
 }
@@ -400,6 +404,77 @@ test "when one of them is killed, the rest arrive, and its file is applied whole
     standing = standing_in(views)
     expect is_newest_of(standing, all) or is_newest_of(standing, survivors)
     expect views == views_of(standing)
+    expect_settled()
+  })
+}
+
+// These have just two revisions, so that most places end up disputed.
+type Crowd = List<Sent> where it.size <= 12
+
+fn crowded(crowd: Crowd) -> List<Sent> {
+  crowd.map(sent => Sent { ..sent, revision: sent.revision / 3 })
+}
+
+// Every way of taking one content at each place for the true one.
+fn truths(standing: Standing) -> List<Standing> {
+  var all: List<Standing> = [standing]
+  for place, contents in standing {
+    all = all.flat_map(others => contents.map(content => {
+      var truth = copy others
+      truth[place] = [content]
+      truth
+    }))
+  }
+
+  all
+}
+
+test "a secure lead would be secure whichever contents were true" (crowd: Crowd) with scenarios {
+  set_time_limit(10m)
+  with_model_election(() => {
+    var model = Model {}
+    expect import_batch(crowded(crowd)) == model.take_file(crowded(crowd)).of_import()
+    expect_site(model)
+    views = views_in(run_command(show_all))
+    for truth in truths(model.standing) {
+      for at, view in views {
+        if view.lead is some(lead) and lead.is_secure {
+          expect view_of(truth, regions[at]).lead is some(true_lead)
+            and true_lead.candidate == lead.candidate
+            and true_lead.is_secure
+        }
+      }
+    }
+  })
+}
+
+fn totals_shown() -> List<Total> { views_in(run_command(show_all)).map(view => view.total) }
+
+test "the same reports end in the same totals, whatever their order, repeats and deaths" (
+  crowd: Crowd,
+) with scenarios {
+  set_time_limit(10m)
+  all = crowded(crowd)
+  with_model_election(() => {
+    _ = import_batch(all)
+    expected = totals_shown()
+    remove_tree("site")
+    init_model_election()
+
+    var again = all + all.filter(_ => Sim.below(3) == 0)
+    for at in 0..again.size { again.swap(at, Sim.below(at + 1)) }
+    for batch in again.chunks(4) {
+      abandoned = read_file("site/journal/0/changes.json")
+      (_, killed) =
+        sim.pause_at_file_operation(some_operation(8), 1s, () => import_batch(batch), _ => kill())
+
+      // What has surely reached the journal is left for others to finish.
+      entry = read_file("site/journal/0/changes.json")
+      if killed is not none and (entry is none or entry == abandoned) { _ = import_batch(batch) }
+    }
+
+    _ = run_command("recover site")
+    expect totals_shown() == expected
     expect_settled()
   })
 }
