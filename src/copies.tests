@@ -123,7 +123,7 @@ table Place | path: Str {
 type Small = Int where 0 <= it <= 4
 data Sent { place: Place, revision: Small, votes: Small }
 type Batch = List<Sent> where it.size <= 3
-type Step = send(Batch) | recover | show_all | show(Place) | audit | init
+type Step = send(Batch) | recover | show_all | show(Place) | pending | audit | init
 type Steps = List<Step> where it.size <= 5
 
 fn Sent.line(self) -> Text {
@@ -137,6 +137,7 @@ fn Step.run(self, site: Str) -> CommandResult {
     :recover => run_command("recover {site}")
     :show_all => run_command("show {site} --depth 3")
     :show(place) => run_command("show {site} {place.path}")
+    :pending => run_command("pending {site}")
     :audit => run_command("audit {site}")
     :init => run_command("init {site} map.csv -c Cy")
   }
@@ -183,7 +184,7 @@ test "every command does the same on a copy as on the original" (
       names = names_in("backup")
       expect step.run("backup") == step.run("site")
       expect files_in("backup") == files_in("site")
-      if step is :show_all | :show(_) | :audit { expect names_in("backup") == names }
+      if step is :show_all | :show(_) | :pending | :audit { expect names_in("backup") == names }
     }
   })
 }

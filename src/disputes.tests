@@ -75,6 +75,25 @@ fn with_two_disputes(scene: fn()) {
   })
 }
 
+test "pending lists each dispute's contents, in order of arrival" with scenarios {
+  with_two_disputes(() => {
+    expect run_command("pending site") == CommandResult {
+      stdout: """
+        Nation, version 3: 0 of 3 final
+        Ohio/Dayton/South: disputed at revision 1, 160 outstanding
+          final: Ada 150, Bo 10
+          final: Ada 10, Bo 150
+          final: Ada 20, Bo 160
+        Utah/Provo/West: disputed at revision 2, 150 outstanding
+          withdrawn
+          partial: Ada 30, Bo 80
+        Ohio/Dayton/North: partial at revision 2, 20 outstanding
+
+        """,
+    }
+  })
+}
+
 test "a higher revision settles a dispute, which its old versions still show" with scenarios {
   with_two_disputes(() => {
     expect run_command("show site").stdout.ends_with("\n2 places are disputed.\n")

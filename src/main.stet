@@ -5,6 +5,7 @@ import cli
 import io
 import system
 import ./audits
+import ./backlogs
 import ./changes { Change }
 import ./failures { Damaged, Refused }
 import ./journal
@@ -49,6 +50,7 @@ type Command =
   | import_reports(site: cli.File, reports: cli.FileOrDash)  // carry a CSV of reports to the top
   | recover(site: cli.File)  // finish the changes of importers that died
   | show(site: cli.File, region: Text?, Show)  // print the nation's table, or STATE/TOWN/PLACE's
+  | pending(site: cli.File, region: Text?, Pending)  // list the places that aren't final yet
   | audit(site: cli.File)  // check every version of every page
 
 data Init {
@@ -61,11 +63,16 @@ data Show {
   json: Bool,         // print each page as a line of JSON
 }
 
+data Pending {
+  version: Version?,  // list them as of this version, and not the latest
+}
+
 type Depth = Int where it >= 0
 
 Command is cli.Cli { import_reports as "import" }
 Init is cli.Cli { candidates as "-c --candidate NAME" }
 Show is cli.Cli
+Pending is cli.Cli
 
 const exit_refused: u8 = 1
 const exit_broken: u8 = 3
@@ -95,6 +102,7 @@ fn run(command: Command) -> u8 {
     :import_reports(site, reports) => import_reports(Site.open(site.path()), reports)
     :recover(site) => recover(Site.open(site.path()))
     :show(site, region, options) => show(Site.open(site.path()), region, options)
+    :pending(site, region, options) => pending(Site.open(site.path()), region, options)
     :audit(site) => audit(Site.open(site.path()))
   }
 }
@@ -262,10 +270,7 @@ fn show(site: Site, region: Text?, options: Show) -> u8 {
   // This rules out locks too, so a reader never waits for an importer.
   claim never uses files except [files.read]
 
-  latest = if region is some(path) { page_at(site, path) } else { site.latest(nation()) }
-  top = site.version_of(latest, options.version else latest.version)
-    else fail Refused { message: "{latest.region.title()} is only at version {latest.version}" }
-
+  top = chosen_page(site, region, options.version)
   io.with_stdout(add => each_named_page(site, top, options.depth, page => {
     if options.json { return add(views.json_line(page)) }
     if page.region != top.region { add("\n") }
@@ -283,6 +288,21 @@ fn each_named_page(site: Site, page: Page, depth: Depth, visit: fn(Page) fails i
     child = site.named_page(page.region.child(name), row, page.candidates)
     each_named_page(site, child, depth - 1, visit)
   }
+}
+
+fn pending(site: Site, region: Text?, options: Pending) -> u8 {
+  claim never uses files except [files.read]
+
+  top = chosen_page(site, region, options.version)
+  text = views.backlog_text(top, backlogs.backlog(site, top))
+  io.with_stdout(add => add(text))
+  0
+}
+
+fn chosen_page(site: Site, region: Text?, version: Version?) -> Page {
+  latest = if region is some(path) { page_at(site, path) } else { site.latest(nation()) }
+  site.version_of(latest, version else latest.version)
+    else fail Refused { message: "{latest.region.title()} is only at version {latest.version}" }
 }
 
 fn page_at(site: Site, path: Str) -> Page {

@@ -215,7 +215,33 @@ fn standing_in(views: [View]) -> Standing {
   standing
 }
 
+fn pending_text(model: Model) -> Text {
+  var entries = List<(Int, Text)>()
+  for place in Place.all {
+    contents = contents_at(model.standing, place)
+    state = match contents {
+      [] => "no report"
+      [only] if only.status == :final => continue
+      [only] => "{only.status.name} at revision {only.revision}"
+      else => "disputed at revision {contents[0].revision}"
+    }
+
+    outstanding = view_of(model.standing, place.path).total.outstanding
+    details = if contents.size > 1 { contents.map(content => content.line()).join("") } else { "" }
+    entries.push((outstanding, "{place.path}: {state}, {outstanding} outstanding\n{details}"))
+  }
+
+  "Nation, version {model.versions[0]}: {Place.all.size - entries.size} of 5 final\n"
+    + entries.sorted_by(entry => -entry.0).map(entry => entry.1).join("")
+}
+
+fn Report.line(self) -> Text {
+  if @status == :withdrawn { return "  withdrawn\n" }
+  "  {@status.name}: Cy {@votes[0]}, Ada {@votes[1]}, Bo {@votes[2]}\n"
+}
+
 fn expect_site(model: Model) {
+  expect run_command("pending site") == CommandResult { stdout: pending_text(model) }
   shown = run_command(show_all)
   expect views_in(shown) == views_of(model.standing)
   expect shown.stdout.lines().map(line => json.decode<Versioned>(line).version) == model.versions

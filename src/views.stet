@@ -3,6 +3,7 @@ import format
 import json { Json }
 import printf
 import unicode
+import ./backlogs { Backlog }
 import ./pages { Page }
 import ./regions { Name }
 import ./reports { Report }
@@ -28,14 +29,45 @@ pub fn table_text(page: Page) -> Text {
   "{heading(page)}\n{unicode.format_table(lines, alignments)}{verdict(page)}\n{disputes(page)}"
 }
 
+pub fn backlog_text(top: Page, backlog: Backlog) -> Text {
+  final_count = backlog.place_count - backlog.pending.size
+  var text =
+    "{title(top)}: {final_count.with_commas()} of {backlog.place_count.with_commas()} final\n"
+  for place in backlog.pending {
+    outstanding = "{place.total.outstanding.with_commas()} outstanding"
+    text.add("{shown(place.region.title())}: {progress(place)}, {outstanding}\n")
+    if place.rivals is none { continue }
+    for content in place.contents() { text.add("  {content_text(content, place.candidates)}\n") }
+  }
+
+  text
+}
+
+fn progress(place: Page) -> Text {
+  report = place.report else return "no report"
+  "{status_word(place, report)} at revision {report.revision}"
+}
+
+fn content_text(content: Report, candidates: [Name]) -> Text {
+  require content.votes.size == candidates.size
+
+  if content.status == :withdrawn { return "withdrawn" }
+  counts = List.filled_by(
+    candidates.size,
+    at => "{shown(candidates[at])} {content.votes[at].with_commas()}",
+  )
+  "{content.status.name}: {counts.join(", ")}"
+}
+
 // A direction mark in a name would otherwise reverse the numbers that follow it. format_table does
 // the same for its cells.
 fn shown(name: Str) -> Text { printf.replace_control_chars(name) }
 
+fn title(page: Page) -> Text { "{shown(page.region.title())}, version {page.version}" }
+
 fn heading(page: Page) -> Text {
-  title = "{shown(page.region.title())}, version {page.version}"
-  report = page.report else return title
-  "{title}: revision {report.revision}, {status_word(page, report)}"
+  report = page.report else return title(page)
+  "{title(page)}: revision {report.revision}, {status_word(page, report)}"
 }
 
 fn status_word(page: Page, report: Report) -> Str {

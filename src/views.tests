@@ -45,3 +45,18 @@ test "a name can't reverse the numbers beside it, or control the terminal" {
 
     """
 }
+
+test "the list of pending places has commas in its counts, and names as tables have them" {
+  name: Name = "a\u{202e}b"
+  first = Page.for_place(Region { names: ["Ohio", "Dayton", name] }, [name, "Bo"], 5000)
+  report = Report { revision: 2027, status: :final, votes: [1000, 0] }
+  final = first.with_report(report) else panic("it's the first")
+  place = final.with_report(Report { ..report, status: :partial }) else panic("it differs")
+  expect backlog_text(place, Backlog { place_count: 1001, pending: [place] }) == """
+    Ohio/Dayton/a\u{fffd}b, version 2: 1,000 of 1,001 final
+    Ohio/Dayton/a\u{fffd}b: disputed at revision 2027, 4,000 outstanding
+      final: a\u{fffd}b 1,000, Bo 0
+      partial: a\u{fffd}b 1,000, Bo 0
+
+    """
+}
