@@ -2,7 +2,7 @@
 import json { Json }
 import ./regions { Name, Region }
 import ./reports { Report }
-import ./tallies { Count, Tally, max_count }
+import ./tallies { Count, Tally, is_cautious, max_count }
 
 pub type Version = Int where it >= 0
 
@@ -237,4 +237,32 @@ pub spec fn follows(page: Page, next: Page) -> Bool {
         and row.tally.electorate == held.tally.electorate
         and (row == held or row.version > held.version)
     }
+}
+
+// These two lemmas carry caution from the places to the nation, so that `secure_lead_survives`
+// applies to every page. A place's total is cautious whichever of its contents is true.
+pub proof fn place_is_cautious(place: Page, content: Report) {
+  require contents_of(place).has(content)
+
+  claim content.tally(place.total.electorate) is some(truth) and is_cautious(place.total, truth)
+}
+
+// If each row of a parent's page is cautious, so is its total.
+pub proof fn parent_is_cautious(page: Page, truth: Page) {
+  require not page.region.is_place(), not truth.region.is_place()
+  require truth.candidates == page.candidates, truth.rows.size == page.rows.size
+  require every at in 0..page.rows.size {
+    is_cautious(page.rows.values()[at].tally, truth.rows.values()[at].tally)
+  }
+
+  claim is_cautious(page.total, truth.total)
+}
+
+// A place's total doesn't depend on the order that its contents came in.
+pub proof fn order_is_ignored(a: Page, b: Page) {
+  require a.report is not none, a.total.electorate == b.total.electorate
+  require every content in contents_of(a) { contents_of(b).has(content) }
+  require every content in contents_of(b) { contents_of(a).has(content) }
+
+  claim a.total == b.total
 }

@@ -168,3 +168,26 @@ pub proof fn secure_lead_is_never_caught(tally: Tally, late_votes: [Count]) {
     }
   }
 }
+
+// `truth` is what `shown` would be if its disputes were decided. Nobody's gap to a rival, less the
+// outstanding votes, is any smaller there.
+pub spec fn is_cautious(shown: Tally, truth: Tally) -> Bool {
+  truth.votes.size == shown.votes.size and every at in 0..shown.votes.size {
+    truth.votes[at] - truth.outstanding >= shown.votes[at] - shown.outstanding
+      and every rival in 0..shown.votes.size {
+        truth.votes[at] - truth.votes[rival] - truth.outstanding
+          >= shown.votes[at] - shown.votes[rival] - shown.outstanding
+      }
+  }
+}
+
+// A lead that's called secure would be secure in truth too.
+pub proof fn secure_lead_survives(shown: Tally, truth: Tally) {
+  require is_cautious(shown, truth)
+
+  claim if shown.lead() is some(lead) and lead.is_secure {
+    truth.lead() is some(true_lead)
+      and true_lead.candidate == lead.candidate
+      and true_lead.is_secure
+  }
+}
