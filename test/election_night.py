@@ -3,6 +3,7 @@
 import json
 import os
 import random
+import re
 import subprocess
 import threading
 from concurrent.futures import ThreadPoolExecutor
@@ -13,9 +14,9 @@ PLACES = [(f"S{s}", f"T{t}", f"P{p}") for s in range(5) for t in range(5) for p 
 rng = random.Random(1)
 
 
-def run(*args, text=None):
+def run(*args, text=None, codes=(0,)):
     done = subprocess.run([PROGRAM, *args], input=text, capture_output=True, text=True, timeout=120)
-    assert done.returncode == 0, (args, done.returncode, done.stderr)
+    assert done.returncode in codes, (args, done.returncode, done.stderr)
     return done.stdout
 
 
@@ -23,6 +24,10 @@ def make_report(place, revision):
     status = rng.choice(["partial", "final", "final", "withdrawn"])
     votes = [0, 0] if status == "withdrawn" else [rng.randrange(700), rng.randrange(300)]
     return place, {"revision": revision, "status": status, "votes": votes}
+
+
+def contents_of(page):
+    return [page["report"], *page.get("rivals", [])] if "report" in page else []
 
 
 def read_tree():
@@ -36,10 +41,14 @@ def read_tree():
             assert [c["version"] for c in children] == [r["version"] for r in page["rows"].values()]
             assert total["votes"] == [sum(c["total"]["votes"][i] for c in children) for i in (0, 1)]
             assert total["outstanding"] == sum(c["total"]["outstanding"] for c in children)
+            assert total.get("disputed", 0) == sum(c["total"].get("disputed", 0) for c in children)
         else:
-            report = page.get("report") or {"status": "partial", "votes": [0, 0]}
-            uncounted = 0 if report["status"] == "final" else ELECTORATE - sum(report["votes"])
-            assert (total["votes"], total["outstanding"]) == (report["votes"], uncounted)
+            contents = contents_of(page) or [{"status": "partial", "votes": [0, 0]}]
+            counted = [min(content["votes"][i] for content in contents) for i in (0, 1)]
+            is_final = all(content["status"] == "final" for content in contents)
+            most = max(sum(content["votes"]) for content in contents) if is_final else ELECTORATE
+            assert (total["votes"], total["outstanding"]) == (counted, most - sum(counted))
+            assert total.get("disputed") == (1 if len(contents) > 1 else None)
 
         is_secure = abs(total["votes"][0] - total["votes"][1]) > total["outstanding"]
         assert bool(page["lead"] and page["lead"]["is_secure"]) == is_secure
@@ -51,15 +60,26 @@ def revision_at(tree, place):
     return (tree[place].get("report") or {"revision": 0})["revision"]
 
 
+def check_pending():
+    """The list has just the outstanding votes and the disputes of the version that it names."""
+    text = run("pending", "site")
+    version = re.match(r"Nation, version (\d+):", text)[1]
+    total = json.loads(run("show", "site", "--version", version, "--json"))["total"]
+    listed = re.findall(r"([\d,]+) outstanding\n", text)
+    assert sum(int(count.replace(",", "")) for count in listed) == total["outstanding"]
+    assert text.count(": disputed at") == total.get("disputed", 0)
+
+
 def keep_reading(stop):
     earlier = read_tree()
     while not stop.is_set():
         tree = read_tree()
         assert all(revision_at(tree, place) >= revision_at(earlier, place) for place in PLACES)
         earlier = tree
+        check_pending()
 
 
-def import_batch(number, batch, kill_after):
+def import_batch(number, batch, kill_after, codes=(0,)):
     """Returns whether the importer lived to the end."""
     with open(f"{number}.csv", "w") as file:
         print("state,town,place,revision,status,Ada,Bo", file=file)
@@ -74,8 +94,25 @@ def import_batch(number, batch, kill_after):
         importer.kill()
 
     _, errors = importer.communicate()
-    assert importer.returncode in (0, -9), errors
-    return importer.returncode == 0
+    assert importer.returncode in (*codes, -9), errors
+    return importer.returncode != -9
+
+
+def import_side_by_side(batches, codes=(0,)):
+    """Kills some of the importers, while two readers look on. Returns which ones survived."""
+    deadlines = [rng.choice([None, rng.uniform(0, 0.05)]) for _ in batches]
+    stop = threading.Event()
+    with ThreadPoolExecutor(2) as readers, ThreadPoolExecutor(12) as importers:
+        readings = [readers.submit(keep_reading, stop) for _ in range(2)]
+        try:
+            survived = list(importers.map(
+                lambda at: import_batch(at, batches[at], deadlines[at], codes), range(len(batches))))
+        finally:
+            stop.set()
+        for reading in readings:
+            reading.result()
+
+    return survived
 
 
 def has_arrived(tree, batch):
@@ -95,17 +132,7 @@ newest = dict(reports)
 sent = reports + rng.sample(reports, 200)
 rng.shuffle(sent)
 batches = [sent[at:at + 5] for at in range(0, len(sent), 5)]
-deadlines = [rng.choice([None, rng.uniform(0, 0.05)]) for _ in batches]
-
-stop = threading.Event()
-with ThreadPoolExecutor(2) as readers, ThreadPoolExecutor(12) as importers:
-    readings = [readers.submit(keep_reading, stop) for _ in range(2)]
-    try:
-        survived = list(importers.map(import_batch, range(len(batches)), batches, deadlines))
-    finally:
-        stop.set()
-    for reading in readings:
-        reading.result()
+survived = import_side_by_side(batches)
 
 tree = read_tree()
 assert all(has_arrived(tree, batch) for batch, lived in zip(batches, survived) if lived)
@@ -125,3 +152,23 @@ for number, batch in enumerate(batches):
 tree = read_tree()
 assert all(tree[place]["report"] == newest[place] and tree[place]["version"] <= 3 for place in PLACES)
 print(f"{survived.count(False)} of {len(batches)} importers were killed;", run("audit", "site"), end="")
+
+# Three feeds now each send their own revision 4 for every place, so importers meet conflicts.
+rivals = [make_report(place, 4) for place in PLACES for _ in range(3)]
+sent = rivals + rng.sample(rivals, 100)
+rng.shuffle(sent)
+batches = [sent[at:at + 5] for at in range(0, len(sent), 5)]
+survived = import_side_by_side(batches, codes=(0, 4))
+run("recover", "site", codes=(0, 4))
+for number, batch in enumerate(batches):
+    assert survived[number] or import_batch(number, batch, None, codes=(0, 4))
+
+# Each different content is kept, and made one version.
+disputed = read_tree()
+for place in PLACES:
+    expected = {json.dumps(report) for other, report in rivals if other == place}
+    assert sorted(map(json.dumps, contents_of(disputed[place]))) == sorted(expected)
+    assert disputed[place]["version"] == tree[place]["version"] + len(expected)
+
+check_pending()
+assert run("audit", "site").endswith("with 0 climbing and 0 unfinished imports\n")

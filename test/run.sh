@@ -31,13 +31,16 @@ expect_exit 0 "$PROGRAM" show --depth 1 site
 expect_text out 'Ada leads by 70, with 50 outstanding. The lead is secure.'
 sed 's/80,10/10,80/' reports.csv > conflict.csv
 expect_exit 4 "$PROGRAM" import site conflict.csv
+expect_exit 0 "$PROGRAM" pending site Ohio
+expect_text out 'Ohio/Dayton/North: disputed at revision 1, 70 outstanding'
 expect_exit 1 "$PROGRAM" import site missing.csv
 expect_text err 'no such file or folder'
 
 # Output that's lost to a full disk is a failed disk, for every command that prints.
 to_full_disk() { "$PROGRAM" "$@" > /dev/full; }
 
-for command in 'init other map.csv -c Ada' 'import site reports.csv' 'show site' 'audit site'; do
+for command in 'init other map.csv -c Ada' 'import site reports.csv' 'show site' 'audit site' \
+  'pending site'; do
   expect_exit 3 to_full_disk $command
   expect_text err 'totals: standard output: the disk is full'
 done
@@ -51,6 +54,7 @@ with_locks() {
 
 for region in '' Ohio Ohio/Dayton Ohio/Dayton/North; do
   expect_exit 0 with_locks "$PROGRAM" show site $region --depth 3
+  expect_exit 0 with_locks "$PROGRAM" pending site $region
 done
 expect_exit 0 with_locks "$PROGRAM" audit site
 
@@ -70,6 +74,16 @@ seq -f 'totals: A/B/%g is at revision 1, so revision 0 is outdated' 5000 | cmp -
 # Losing those lines doesn't change the exit code.
 head -2 stale.csv | "$PROGRAM" import wide - > out 2> /dev/full
 expect_text out '1 outdated'
+
+# Every place is disputed, and all of them tie, so they're listed in the map's order.
+sed 's/,5,4$/,4,5/' votes.csv > rivals.csv
+expect_exit 4 "$PROGRAM" import wide rivals.csv
+expect_exit 0 "$PROGRAM" show wide
+expect_text out '5,000 places are disputed.'
+expect_exit 0 "$PROGRAM" pending wide
+expect_text out 'Nation, version 2: 0 of 5,000 final'
+grep '^A/B/' out > listed
+seq -f 'A/B/%g: disputed at revision 1, 1 outstanding' 5000 | cmp - listed
 
 echo '{' > site/nation/page.json
 expect_exit 3 "$PROGRAM" audit site
