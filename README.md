@@ -41,6 +41,7 @@ Ada leads by 190, with 190 outstanding. The lead could still change.
 | `totals show site Ohio/Dayton` | Prints a region's latest table, which may be ahead of its parent's row |
 | `totals show site --depth 2` | Also prints the very versions that the page names, two levels down |
 | `totals show site --version 0 --json` | Prints an earlier version, as a line of JSON for each page |
+| `totals pending site Ohio` | Lists the places that aren't final or are disputed. It takes `--version` too |
 | `totals recover site` | Finishes the changes of importers that died, and waits for those still at work |
 | `totals audit site` | Checks every version of every page against the versions that it names |
 
@@ -54,13 +55,69 @@ totals: Ohio/Dayton/South is at revision 22, so revision 4 is outdated
 ```
 
 To get past a mistyped revision, send a higher one, such as 23 here. The largest revision,
-9,223,372,036,854,775,807, can't be replaced.
+9,223,372,036,854,775,807, can't be replaced, so a dispute over it can't be settled.
 
 The exit code is 1 if the input was refused and nothing changed, 2 for a wrong command line, 3 if the
 disk failed or the site is damaged, and 4 if a report conflicted with another of the same revision.
 
 **Readers don't sync.** A version that was seen just before a power cut may be taken back, and its number
 used again for a different page.
+
+## Finding and settling a dispute
+
+Say that two feeds send South's revision 2, and one has the columns swapped:
+
+```sh
+totals import site - <<END
+state,town,place,revision,status,Ada,Bo
+Ohio,Dayton,South,2,final,150,10
+Ohio,Dayton,South,2,final,10,150
+END
+totals show site
+```
+
+The import exits with 4, and South keeps both contents. It counts the fewest votes that either gives each
+candidate, which is 10 and 10, and the other 140 are outstanding. Every page above it says so:
+
+```
+Nation, version 2
+       Version  Ada  Bo  Outstanding  Electorate
+Ohio         2   80  30          140         300
+Utah         1    0   0          150         150
+Total            80  30          290         450
+Ada leads by 50, with 290 outstanding. The lead could still change.
+1 place is disputed.
+```
+
+`totals pending site` shows which places to chase, with the most outstanding first:
+
+```
+Nation, version 2: 1 of 3 final
+Utah/Provo/West: withdrawn at revision 2, 150 outstanding
+Ohio/Dayton/South: disputed at revision 2, 140 outstanding
+  final: Ada 150, Bo 10
+  final: Ada 10, Bo 150
+```
+
+Sending either content again settles nothing. Any higher revision does:
+
+```sh
+totals import site - <<END
+state,town,place,revision,status,Ada,Bo
+Ohio,Dayton,South,3,final,150,10
+END
+totals pending site
+```
+```
+Nation, version 3: 2 of 3 final
+Utah/Provo/West: withdrawn at revision 2, 150 outstanding
+```
+
+In JSON, a total or a row's tally has `disputed` unless that count is zero. A disputed place has its first
+content in `report`, and the others in `rivals`.
+
+**Upgrade every importer and reader of a site together.** A build from before disputes takes most disputed
+places for damage, and drops the counts of disputes from the pages that it publishes.
 
 ## How it works
 
@@ -76,7 +133,8 @@ used again for a different page.
 
 With 50,000 places on a four-core machine, `init` took 7 s and an import of one report 10 ms. A report
 for every place took 118 s from one importer and 26 s from sixteen, and `audit` took 4 s. With two reports
-for every place, the site took 830 MB.
+for every place, the site took 830 MB. With every place disputed, `pending` took under a second and 56 MB.
+Each version of a disputed place has all of its contents so far, so 3,000 of one revision took 212 MB.
 
 ## What's proved, and what isn't
 
@@ -84,12 +142,16 @@ for every place, the site took 830 MB.
 - Each candidate's count in a report is the number in the column with their name, and its revision and
   status are those of its line. No report that was parsed is dropped. A file of reports that's refused
   changes nothing.
-- Every page's total is the sum of its rows, for each candidate, the outstanding votes and the electorate.
-  A polling place's total is its report. No page counts more votes than it has voters.
+- Every page's total is the sum of its rows, for each candidate, the outstanding votes, the electorate and
+  the disputed places. An undisputed place's total is its report. No page counts more votes than it has voters.
+- A disputed place counts as one dispute, with the fewest votes that any content gives each candidate. The
+  rest of its largest content's sum is outstanding if they're all final, and otherwise the rest of its
+  electorate is. The same contents give the same total in any order.
 - A page is only published as the next version of the one that it replaces, with the same electorate and
-  children, a higher revision at a polling place, and no row going back to an older version. A newer report
-  or row that fits is always taken, and one that a page already has makes no new version. A page either
-  has every row that it's offered afterwards, or refuses them all.
+  children, and no row going back to an older version. A polling place has either one content of a higher
+  revision, or the contents that it had and then a new one. A newer report, a new content or a newer row
+  that fits is always taken, unless the rows claim over 10^15 disputes. One that a page already has makes
+  no new version. A page either has every row that it's offered afterwards, or refuses them all.
 - An importer asks for a region's lock, and gets it, before it reads the page that it will replace. It saves
   that page as an old version before it saves the new one. Each row that a parent absorbs is the version
   and total of a page that was read for that child, whose folder was then synced.
@@ -107,7 +169,13 @@ for every place, the site took 830 MB.
 - The lead that's worked out for readers names the candidate with the most votes, and its margin is their
   gap to the nearest rival. It's secure just when that exceeds the outstanding votes. However those fall,
   nobody catches up with a secure leader.
-- `show` and `audit` only read files. They take no lock and never sleep.
+- A secure lead would be secure whichever content of each dispute on its page were true. That's proved in
+  three steps: for a place's total, from any page's rows to its total, and from a total to its lead. Joining
+  them up over a whole map is only tested.
+- The outstanding votes and the disputes of the places that `pending` works out add up to those of its page,
+  whatever importers do meanwhile. They're just the places that it found that aren't final and undisputed,
+  with the most outstanding first.
+- `show`, `pending` and `audit` only read files. They take no lock and never sleep.
 - No index, conversion or sum in this program's own code can panic, apart from counting by ones. The few
   panics that are written out aren't proved unreachable.
 
@@ -115,9 +183,9 @@ for every place, the site took 830 MB.
 flock, a rename or a sync does, which file a region's page is kept in, or what other importers do meanwhile.
 They begin at the cells that the CSV reader gives, and end before anything is printed or the program exits.
 
-**Checked at run time:** a page is checked to add up whenever it's read. `show --depth` and `audit` check
-each row and the candidates against the child's version on disk, and an importer does so on the way down to
-each of its places.
+**Checked at run time:** a page is checked to add up whenever it's read. `show --depth`, `pending` and
+`audit` check each row and the candidates against the child's version on disk, and an importer does so on
+the way down to each of its places.
 
 **Only tested:**
 - That the locks keep importers apart, that the journal outlasts a kill or a power cut, and that named
@@ -125,13 +193,16 @@ each of its places.
   successful import's reports stay in the nation's page, and that a reader never gets half a page.
   Simulations kill or pause the program, cut the power and fail the disk at its file operations.
   test/election_night.py does the killing with real processes.
+- That the same reports end in the same votes, outstanding votes and disputes on a whole site, whatever
+  their order, their repeats and their importers' deaths.
+- That `pending` finds and counts every place, even one with nothing outstanding, and the order of its ties.
 - That an importer makes that check before it changes anything, that damage elsewhere doesn't stop it,
   and that it absorbs the children that others have marked.
 - That a copy without its empty folders works just as the site does. src/copies.tests runs the same
   commands on both.
 - Reading CSV, that every line is parsed and its report goes to that line's place, the rules for names, the
-  first pages' rows, the printed tables and JSON, the wording and order of the messages about conflicts and
+  first pages' rows, the printed tables, lists and JSON, the wording and order of the messages about conflicts and
   outdated places, the exit code of `recover`, and what `audit` finds and counts.
 
-src/model.tests compares every region with a plain model, for three candidates, with conflicts, with deaths,
+src/model.tests compares every region with a plain model, for three candidates, with disputes, with deaths,
 and with several importers at once.
