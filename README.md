@@ -116,8 +116,8 @@ Utah/Provo/West: withdrawn at revision 2, 150 outstanding
 In JSON, a total or a row's tally has `disputed` unless that count is zero. A disputed place has its first
 content in `report`, and the others in `rivals`.
 
-**Upgrade every importer and reader of a site together.** A build from before disputes takes most disputed
-places for damage, and drops the counts of disputes from the pages that it publishes.
+**Upgrade every importer and reader of a site together.** A build from before disputes takes any page that
+has one for damage, and exits with 3.
 
 ## How it works
 
@@ -173,8 +173,8 @@ Each version of a disputed place has all of its contents so far, so 3,000 of one
   three steps: for a place's total, from any page's rows to its total, and from a total to its lead. Joining
   them up over a whole map is only tested.
 - The outstanding votes and the disputes of the places that `pending` works out add up to those of its page,
-  whatever importers do meanwhile. They're just the places that it found that aren't final and undisputed,
-  with the most outstanding first.
+  whatever it reads meanwhile, or else it fails. They're just the places that it found that aren't final and
+  undisputed, with the most outstanding first.
 - `show`, `pending` and `audit` only read files. They take no lock and never sleep.
 - No index, conversion or sum in this program's own code can panic, apart from counting by ones. The few
   panics that are written out aren't proved unreachable.
