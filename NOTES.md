@@ -17,6 +17,9 @@
     however often they're sent, and whichever importers die and are finished by others.
 11. The outstanding votes that `pending` lists add up to those of the page that it names, even while
     importers are at work.
+12. A table's expected votes add up, and come from the very versions that it names, even while importers
+    are at work.
+13. A page's expected votes never exceed its outstanding votes, and equal them at 100% turnout.
 
 ## Other rules that a user would notice
 - A site holds one contest, and its map and candidates are fixed by `init`.
@@ -56,6 +59,16 @@
   or a conflict.
 - A lead that only equals the outstanding votes isn't secure, since it could become a tie. In a tie nobody
   leads. An unopposed candidate's lead is all of their votes.
+- `show --turnout P` takes a whole number from 1 to 100, and doesn't store it. A place whose report is final
+  is expected to end with that report's votes. Any other ends with P percent of its own electorate, rounded
+  up, or with its report's votes if that's more. A disputed place ends with the most that any content gives
+  by those rules. A place's expected votes are that figure less those counted, and a region's are the sum
+  of its places'.
+- A turnout has no say in whether a lead is secure (rule 5). A lead that exceeds the expected votes, but not
+  the outstanding ones, "could still change", since more people may vote than the desk expects.
+- With a turnout, `show` reads every page at or below the region, whatever the depth: the latest, and the
+  version that's named. If one is damaged, it gives exit code 3 and no output. Other old versions are left
+  to `audit`.
 - Old versions are kept for ever, so that every total can be traced to the versions that it names.
 - Readers don't sync, so they may see a version that isn't synced yet: for an instant, or for longer if its
   importer is killed just then. A power cut can take that version back, but never one that a parent names,
