@@ -1,4 +1,6 @@
 // The votes that are expected at a turnout.
+import server/scenarios { CommandResult, run_command, write_file }
+import ./helpers { import_lines, with_election, with_map }
 import ./regions { Region }
 import ./reports { Report, Status }
 import ./tallies { max_count }
@@ -46,4 +48,170 @@ test "a disputed place ends with the most that any content gives" {
   three = place_with(100, [(:final, 8, 9), (:partial, 30, 5), (:withdrawn, 0, 0)])
   expect expected_at(three, 20) == 35
   expect expected_at(three, 36) == 36
+}
+
+fn with_five_places(scene: fn()) {
+  map = """
+    state,town,place,electorate
+    Ohio,Dayton,North,100
+    Ohio,Dayton,South,200
+    Ohio,Akron,East,2002
+    Utah,Provo,West,150
+    Utah,Provo,Park,101
+
+    """
+  with_map(() => {
+    expect run_command("init site - -c Ada -c Bo", input: map).exit_code == 0
+    scene()
+  })
+}
+
+fn with_early_count(scene: fn()) {
+  with_five_places(() => {
+    expect import_lines([
+      "Ohio,Dayton,North,1,final,25,20", "Ohio,Dayton,South,1,partial,50,30",
+      "Utah,Provo,West,1,partial,30,90", "Utah,Provo,Park,2,withdrawn,,",
+    ]).exit_code == 0
+    scene()
+  })
+}
+
+test "a turnout puts the expected votes in place of the outstanding ones" with scenarios {
+  with_early_count(() => {
+    expect run_command("show site --turnout 60") == CommandResult {
+      stdout: """
+        Nation, version 1
+               Version  Ada   Bo  Expected  Electorate
+        Ohio         1   75   50     1,242       2,302
+        Utah         1   30   90        61         251
+        Total           105  140     1,303       2,553
+        Bo leads by 35, with 1,303 expected at 60% turnout. The lead could still change.
+
+        """,
+    }
+  })
+}
+
+test "each table below the first has its own expected votes" with scenarios {
+  with_early_count(() => {
+    expect run_command("show site Utah/Provo --depth 1 --turnout 60") == CommandResult {
+      stdout: """
+        Utah/Provo, version 1
+               Version  Ada  Bo  Expected  Electorate
+        West         1   30  90         0         150
+        Park         1    0   0        61         101
+        Total            30  90        61         251
+        Bo leads by 60, with 61 expected at 60% turnout. The lead could still change.
+
+        Utah/Provo/West, version 1: revision 1, partial
+               Version  Ada  Bo  Expected  Electorate
+        Total            30  90         0         150
+        Bo leads by 60, with 0 expected at 60% turnout. The lead is secure.
+
+        Utah/Provo/Park, version 1: revision 2, withdrawn
+               Version  Ada  Bo  Expected  Electorate
+        Total             0   0        61         101
+        Nobody leads, with 61 expected at 60% turnout.
+
+        """,
+    }
+  })
+}
+
+test "an old page expects what its own places did, each rounded up" with scenarios {
+  with_early_count(() => {
+    expect run_command("show site --version 0 --turnout 1") == CommandResult {
+      stdout: """
+        Nation, version 0
+               Version  Ada  Bo  Expected  Electorate
+        Ohio         0    0   0        24       2,302
+        Utah         0    0   0         4         251
+        Total             0   0        28       2,553
+        Nobody leads, with 28 expected at 1% turnout.
+
+        """,
+    }
+  })
+}
+
+test "each line of JSON ends with its page's expected votes" with scenarios {
+  with_early_count(() => {
+    expect run_command("show site Ohio/Dayton --turnout 60 --json") == CommandResult {
+      stdout: `{"region":{"names":["Ohio","Dayton"]},"version":1,"candidates":["Ada","Bo"],`
+        + `"total":{"electorate":300,"outstanding":120,"votes":[75,50]},"rows":{`
+        + `"North":{"version":1,"tally":{"electorate":100,"outstanding":0,"votes":[25,20]}},`
+        + `"South":{"version":1,"tally":{"electorate":200,"outstanding":120,"votes":[50,30]}}},`
+        + `"lead":{"candidate":"Ada","margin":25,"is_secure":false},"expected":40}`
+        + "\n",
+    }
+
+    expect run_command("show site Utah/Provo/Park --turnout 60 --json").stdout
+      .ends_with(`"lead":null,"expected":61}` + "\n")
+  })
+}
+
+test "a table has the expected votes of its disputed places" with scenarios {
+  with_five_places(() => {
+    expect import_lines([
+      "Ohio,Dayton,North,1,final,8,9", "Ohio,Dayton,North,1,partial,10,5",
+      "Ohio,Dayton,South,1,final,150,10", "Ohio,Dayton,South,1,final,10,150",
+    ]).exit_code == 4
+    expect run_command("show site Ohio/Dayton --turnout 60") == CommandResult {
+      stdout: """
+        Ohio/Dayton, version 1
+               Version  Ada  Bo  Expected  Electorate
+        North        2    8   5        47         100
+        South        2   10  10       140         200
+        Total            18  15       187         300
+        Ada leads by 3, with 187 expected at 60% turnout. The lead could still change.
+        2 places are disputed.
+
+        """,
+    }
+
+    expect run_command("show site Ohio/Dayton --turnout 100") == CommandResult {
+      stdout: """
+        Ohio/Dayton, version 1
+               Version  Ada  Bo  Expected  Electorate
+        North        2    8   5        87         100
+        South        2   10  10       140         200
+        Total            18  15       227         300
+        Ada leads by 3, with 227 expected at 100% turnout. The lead could still change.
+        2 places are disputed.
+
+        """,
+    }
+  })
+}
+
+test "a lead isn't secure just because it exceeds the expected votes" with scenarios {
+  with_early_count(() => {
+    expect run_command("show site Ohio/Dayton --turnout 40").stdout
+      .ends_with("Ada leads by 25, with 0 expected at 40% turnout. The lead could still change.\n")
+    expect run_command("show site Ohio/Dayton --turnout 40 --json").stdout
+      .contains(`"margin":25,"is_secure":false},"expected":0}`)
+  })
+}
+
+test "a turnout is a whole number from 1 to 100" with scenarios {
+  with_election(() => {
+    shown =
+      run_command("show site --turnout {each("101", "0", "-1", "60.5", "60%", "6e1", "x", "")}")
+    expect shown.exit_code == 2 and shown.stdout == "" and shown.stderr.contains("turnout")
+  })
+}
+
+test "with a turnout, a damaged place far below gives no table" with scenarios {
+  with_early_count(() => {
+    write_file(
+      "site/nation/regions/Utah/regions/Provo/regions/West/page.json",
+      `{"region":{"names":["Utah","Provo","West`,
+    )
+    shown = run_command("show site --turnout 60{each("", " --depth 3", " --depth 1 --json")}")
+    expect shown.exit_code == 3 and shown.stdout == "" and shown.stderr.contains("Utah/Provo/West")
+    expect run_command("show site Ohio --turnout 60").exit_code == 0
+
+    // Without one, show reads no further down than it prints.
+    expect run_command("show site --depth 2").exit_code == 0
+  })
 }

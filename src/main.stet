@@ -8,6 +8,7 @@ import ./audits
 import ./backlogs
 import ./changes { Change }
 import ./failures { Damaged, Refused }
+import ./forecasts { Forecast, Turnout }
 import ./journal
 import ./maps
 import ./outdated
@@ -61,6 +62,7 @@ data Show {
   version: Version?,  // print this version, and not the latest
   depth: Depth = 0,   // also print the pages that it names, this many levels down
   json: Bool,         // print each page as a line of JSON
+  turnout: Turnout?,  // print the votes still expected if this percent of the electorate votes
 }
 
 data Pending {
@@ -71,7 +73,7 @@ type Depth = Int where it >= 0
 
 Command is cli.Cli { import_reports as "import" }
 Init is cli.Cli { candidates as "-c --candidate NAME" }
-Show is cli.Cli
+Show is cli.Cli { turnout as "--turnout P" }
 Pending is cli.Cli
 
 const exit_refused: u8 = 1
@@ -271,6 +273,11 @@ fn show(site: Site, region: Text?, options: Show) -> u8 {
   claim never uses files except [files.read]
 
   top = chosen_page(site, region, options.version)
+  if options.turnout is some(turnout) {
+    print_forecast(forecasts.forecast(site, top, turnout), options)
+    return 0
+  }
+
   io.with_stdout(add => each_named_page(site, top, options.depth, page => {
     if options.json { return add(views.json_line(page)) }
     if page.region != top.region { add("\n") }
@@ -288,6 +295,20 @@ fn each_named_page(site: Site, page: Page, depth: Depth, visit: fn(Page) fails i
     child = site.named_page(page.region.child(name), row, page.candidates)
     each_named_page(site, child, depth - 1, visit)
   }
+}
+
+fn print_forecast(top: Forecast, options: Show) {
+  io.with_stdout(add => each_forecast(top, options.depth, forecast => {
+    if options.json { return add(views.forecast_json_line(forecast)) }
+    if forecast.page.region != top.page.region { add("\n") }
+    add(views.forecast_table_text(forecast))
+  }))
+}
+
+fn each_forecast(forecast: Forecast, depth: Depth, visit: fn(Forecast) fails io.Error) {
+  visit(forecast)
+  if depth == 0 { return }
+  for child in forecast.children { each_forecast(child, depth - 1, visit) }
 }
 
 fn pending(site: Site, region: Text?, options: Pending) -> u8 {

@@ -4,6 +4,7 @@ import json { Json }
 import printf
 import unicode
 import ./backlogs { Backlog }
+import ./forecasts { Forecast }
 import ./pages { Page }
 import ./regions { Name }
 import ./reports { Report }
@@ -11,22 +12,60 @@ import ./tallies { Count, Tally, is_ahead, is_margin }
 
 data JsonPage { page: format.Flat<Page>, lead: NamedLead? }
 data NamedLead { candidate: Name, margin: Count, is_secure: Bool }
+data JsonForecast { page: format.Flat<JsonPage>, expected: Count }
 
 JsonPage is Json { writes_null = true }
+JsonForecast is Json
 
-pub fn json_line(page: Page) -> Text {
-  json.encode(JsonPage { page: format.Flat { value: page }, lead: named_lead(page) }) + "\n"
+// A table's column of the votes that are still to come. `words` follow its total under the table.
+data Remaining { heading: Text, words: Text, rows: List<Count>, total: Count }
+
+pub fn json_line(page: Page) -> Text { json.encode(json_page(page)) + "\n" }
+
+pub fn forecast_json_line(forecast: Forecast) -> Text {
+  page = format.Flat { value: json_page(forecast.page) }
+  json.encode(JsonForecast { page, expected: forecast.expected }) + "\n"
+}
+
+fn json_page(page: Page) -> JsonPage {
+  JsonPage { page: format.Flat { value: page }, lead: named_lead(page) }
 }
 
 pub fn table_text(page: Page) -> Text {
+  table_with(page, Remaining {
+    heading: "Outstanding",
+    words: "outstanding",
+    rows: page.rows.map((_, row) => row.tally.outstanding),
+    total: page.total.outstanding,
+  })
+}
+
+pub fn forecast_table_text(forecast: Forecast) -> Text {
+  table_with(forecast.page, Remaining {
+    heading: "Expected",
+    words: "expected at {forecast.turnout}% turnout",
+    rows: forecast.children.map(child => child.expected),
+    total: forecast.expected,
+  })
+}
+
+fn table_with(page: Page, remaining: Remaining) -> Text {
+  require remaining.rows.size == page.rows.size
+
   var lines: List<List<Text>> = [
-    ["", "Version"] + page.candidates.map(name => Text(name)) + ["Outstanding", "Electorate"],
+    ["", "Version"] + page.candidates.map(name => Text(name)) + [remaining.heading, "Electorate"],
   ]
-  for name, row in page.rows { lines.push(cells(name, "{row.version}", row.tally)) }
-  lines.push(cells("Total", "", page.total))
+  var at = 0
+  for name, row in page.rows {
+    lines.push(cells(name, "{row.version}", row.tally, remaining.rows[at]))
+    at += 1
+  }
+
+  lines.push(cells("Total", "", page.total, remaining.total))
   alignments =
-    List.filled_by(lines[0].size, at => if at == 0 { unicode.Align.left } else { :right })
-  "{heading(page)}\n{unicode.format_table(lines, alignments)}{verdict(page)}\n{disputes(page)}"
+    List.filled_by(lines[0].size, column => if column == 0 { unicode.Align.left } else { :right })
+  grid = unicode.format_table(lines, alignments)
+  "{heading(page)}\n{grid}{verdict(page, remaining)}\n{disputes(page)}"
 }
 
 pub fn backlog_text(top: Page, backlog: Backlog) -> Text {
@@ -74,20 +113,19 @@ fn status_word(page: Page, report: Report) -> Str {
   if page.rivals is none { report.status.name } else { "disputed" }
 }
 
-fn cells(label: Str, version: Str, tally: Tally) -> List<Text> {
+fn cells(label: Str, version: Str, tally: Tally, remaining: Count) -> List<Text> {
   var texts: List<Text> = [label, version]
-  for count in tally.votes + [tally.outstanding, tally.electorate] {
-    texts.push(count.with_commas())
-  }
+  for count in tally.votes + [remaining, tally.electorate] { texts.push(count.with_commas()) }
 
   texts
 }
 
-fn verdict(page: Page) -> Text {
-  outstanding = "with {page.total.outstanding.with_commas()} outstanding"
-  lead = named_lead(page) else return "Nobody leads, {outstanding}."
+// A turnout is only a guess, so a lead is always judged against all of the outstanding votes.
+fn verdict(page: Page, remaining: Remaining) -> Text {
+  to_come = "with {remaining.total.with_commas()} {remaining.words}"
+  lead = named_lead(page) else return "Nobody leads, {to_come}."
   outlook = if lead.is_secure { "The lead is secure" } else { "The lead could still change" }
-  "{shown(lead.candidate)} leads by {lead.margin.with_commas()}, {outstanding}. {outlook}."
+  "{shown(lead.candidate)} leads by {lead.margin.with_commas()}, {to_come}. {outlook}."
 }
 
 fn disputes(page: Page) -> Text {
