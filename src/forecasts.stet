@@ -1,7 +1,7 @@
 // How many votes are still expected, if a given share of the electorate votes.
 import ./pages { Page, contents_of }
 import ./sites { Site }
-import ./tallies { Count }
+import ./tallies { Count, max_count }
 
 // This is a percentage.
 pub type Turnout = Int where 1 <= it <= 100
@@ -15,10 +15,7 @@ pub type Forecast {
 }
   // Each child is of the very version that its row names.
   claim @children.size == @page.rows.size and every at, child in @children {
-    child.turnout == @turnout
-      and child.page.region.names == @page.region.names + [@page.rows.keys()[at]]
-      and child.page.version == @page.rows.values()[at].version
-      and child.page.total == @page.rows.values()[at].tally
+    child.turnout == @turnout and is_named_by(@page, at, child.page)
   }
 
   claim if @page.region.is_place() {
@@ -42,22 +39,56 @@ pub fn forecast(site: Site, take page: Page, turnout: Turnout) -> Forecast {
 
   var children = List<Forecast>()
   for name, row in page.rows {
+    invariant children.size + _rest.entry_list().size == page.rows.size
+    invariant every at, done in children { is_named_by(page, at, done.page) }
+    invariant children.sum(done => done.expected)
+        + _rest.entry_list().sum(each => each.value.tally.outstanding)
+      <= page.total.outstanding
+
     child = site.named_page(page.region.child(name), row, page.candidates)
     children.push(forecast(site, child, turnout))
   }
 
-  Forecast { page, turnout, expected: children.sum(child => child.expected), children }
+  Forecast { page, turnout, expected: add_up(children.map(child => child.expected)), children }
 }
 
 fn expected_at(place: Page, turnout: Turnout) -> Count {
   require place.region.is_place()
 
+  expected_end(place, turnout) - add_up(place.total.votes)
+}
+
+// How many votes the place is expected to have when its count is over.
+fn expected_end(place: Page, turnout: Turnout) -> Count {
+  require place.region.is_place()
+  claim is_expected_end(place, turnout, result)
+  claim result >= place.total.votes.sum()
+
   share = (place.total.electorate * turnout).ceil_div(100)
   ends = place.contents().map(content => {
-    if content.status == :final { content.votes.sum() } else { max(content.votes.sum(), share) }
+    reported = add_up(content.votes)
+    if content.status == :final { reported } else { max(reported, share) }
   })
 
-  (ends.max() else share) - place.total.votes.sum()
+  ends.max() else share
+}
+
+// Unlike a call of `sum`, this is proved not to overflow on the way.
+fn add_up(counts: [Count]) -> Count {
+  proved require counts.sum() <= max_count
+  claim result == counts.sum()
+
+  var total: Count = 0
+  for count in counts { total += count }
+  total
+}
+
+// Whether `child` is the page that the parent's row number `at` came from.
+spec fn is_named_by(parent: Page, at: Int, child: Page) -> Bool {
+  parent.rows.entry_list().get(at) is some(row)
+    and child.region.names == parent.region.names + [row.key]
+    and child.version == row.value.version
+    and child.total == row.value.tally
 }
 
 // A place ends with the fewest votes that are enough for its turnout and for all of its contents.

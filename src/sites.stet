@@ -86,7 +86,10 @@ pub fn Site.version_of(self, latest: Page, version: Version) -> Page? {
 // Returns the child's page that a parent's row came from, however far the child has moved on.
 pub fn Site.named_page(self, child: Region, row: Row, candidates: [Name]) -> Page {
   claim if succeeds {
-    result.version == row.version and result.total == row.tally and result.candidates == candidates
+    result.region == child
+      and result.version == row.version
+      and result.total == row.tally
+      and result.candidates == candidates
   }
 
   if @version_of(@latest(child), row.version) is some(page)
