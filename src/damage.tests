@@ -92,6 +92,12 @@ test "damage fails just the imports that have to pass it, as damage" with scenar
 
     expect run_command("show site {region}").exit_code == if damage == :gone_back { 0 } else { 3 }
     expect run_command("show site --depth 3").exit_code == 3
+    for depth in [0, 3] {
+      expect run_command("show site --turnout 60 --depth {depth}")
+        is CommandResult { exit_code: 3, stdout: "", .. }
+    }
+
+    expect run_command("show site Utah --turnout 60").exit_code == 0
     expect run_command("pending site") is CommandResult { exit_code: 3, stdout: "", .. }
     expect run_command("pending site Utah").exit_code == 0
     expect run_command("audit site").exit_code == 3

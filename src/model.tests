@@ -504,3 +504,47 @@ test "the same reports end in the same totals, whatever their order, repeats and
     expect_settled()
   })
 }
+
+type Percent = Int where 1 <= it <= 100
+data Expecting { expected: Int }
+
+Expecting is Json
+
+fn expected_in(standing: Standing, region: Str, percent: Percent) -> Int {
+  Place.all.filter(place => place.path.starts_with(region)).sum(place => {
+    var share = 0
+    while share * 100 < place.electorate * percent { share += 1 }
+    var end = if standing.has(place) { 0 } else { share }
+    for content in contents_at(standing, place) {
+      end = max(end, content.votes.sum())
+      if content.status != :final { end = max(end, share) }
+    }
+
+    end - view_of(standing, place.path).total.votes.sum()
+  })
+}
+
+// Everything else on a page, including whether its lead is secure, is as it is without a turnout.
+fn expect_forecast(model: Model, percent: Percent) {
+  shown = run_command("{show_all} --version {model.versions[0]} --turnout {percent}")
+  expect views_in(shown) == views_of(model.standing)
+  expect shown.stdout.lines().map(line => json.decode<Expecting>(line).expected)
+    == regions.map(region => expected_in(model.standing, region, percent))
+}
+
+test "every page expects the votes that the model does, even once its places have moved on" (
+  crowd: Crowd,
+  later: Batch,
+  percent: Percent,
+) with scenarios {
+  set_time_limit(10m)
+  with_model_election(() => {
+    var model = Model {}
+    expect import_batch(crowded(crowd)) == model.take_file(crowded(crowd)).of_import()
+    earlier = copy model
+    expect import_batch(later) == model.take_file(later).of_import()
+    expect_forecast(earlier, percent)
+    expect_forecast(model, percent)
+    expect_site(model)
+  })
+}

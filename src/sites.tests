@@ -9,6 +9,8 @@ const reads: [Str] = [
   "show site Ohio/Dayton --depth 1",
   "show site Ohio/Dayton/North",
   "show site Ohio --version 1 --depth 2 --json",
+  "show site --turnout 60",
+  "show site Ohio --turnout 60 --depth 2 --json",
   "pending site",
   "pending site Ohio/Dayton",
 ]
@@ -62,7 +64,13 @@ test "wherever an importer stalls, readers get whole pages at once" with scenari
 test "wherever a reader stalls, it gets one picture and holds no importer up" with scenarios {
   set_time_limit(10m)
   run_as_written()
-  command = each("show site --depth 3", "pending site", "audit site")
+  command = each(
+    "show site --depth 3",
+    "show site --turnout 60",
+    "show site --turnout 60 --depth 3",
+    "pending site",
+    "audit site",
+  )
   with_first_report(() => {
     before = run_command(command)
     operation = each(1..=100)
