@@ -30,9 +30,10 @@ def contents_of(page):
     return [page["report"], *page.get("rivals", [])] if "report" in page else []
 
 
-def read_tree():
-    """Returns the pages that the nation's latest one names, once it has checked that they add up."""
-    pages = [json.loads(line) for line in run("show", "site", "--depth", "3", "--json").splitlines()]
+def read_tree(*options):
+    """Returns the pages that one of the nation's names, once it has checked that they add up."""
+    shown = run("show", "site", "--depth", "3", "--json", *options)
+    pages = [json.loads(line) for line in shown.splitlines()]
     tree = {tuple(page["region"]["names"]): page for page in pages}
     for region, page in tree.items():
         total = page["total"]
@@ -70,6 +71,22 @@ def check_pending():
     assert text.count(": disputed at") == total.get("disputed", 0)
 
 
+def expected_at(place, turnout):
+    share = (ELECTORATE * turnout + 99) // 100
+    ends = [max(sum(c["votes"]), 0 if c["status"] == "final" else share) for c in contents_of(place)]
+    return max(ends, default=share) - sum(place["total"]["votes"])
+
+
+def check_turnout(turnout):
+    """The nation's table has the expected votes of the very places that its version leads to."""
+    heading, _, *lines = run("show", "site", "--turnout", str(turnout)).splitlines()
+    tree = read_tree("--version", heading.split()[-1])
+    rows = [sum(expected_at(tree[place], turnout) for place in PLACES if place[0] == state)
+            for state in tree[()]["rows"]]
+    column = [int(line.split()[-2].replace(",", "")) for line in lines[:len(rows) + 1]]
+    assert column == [*rows, sum(rows)]
+
+
 def keep_reading(stop):
     earlier = read_tree()
     while not stop.is_set():
@@ -77,6 +94,7 @@ def keep_reading(stop):
         assert all(revision_at(tree, place) >= revision_at(earlier, place) for place in PLACES)
         earlier = tree
         check_pending()
+        check_turnout(60)
 
 
 def import_batch(number, batch, kill_after, codes=(0,)):
@@ -171,4 +189,5 @@ for place in PLACES:
     assert disputed[place]["version"] == tree[place]["version"] + len(expected)
 
 check_pending()
+check_turnout(60)
 assert run("audit", "site").endswith("with 0 climbing and 0 unfinished imports\n")

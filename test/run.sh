@@ -40,7 +40,7 @@ expect_text err 'no such file or folder'
 to_full_disk() { "$PROGRAM" "$@" > /dev/full; }
 
 for command in 'init other map.csv -c Ada' 'import site reports.csv' 'show site' 'audit site' \
-  'pending site'; do
+  'pending site' 'show site --turnout 60'; do
   expect_exit 3 to_full_disk $command
   expect_text err 'totals: standard output: the disk is full'
 done
@@ -54,6 +54,7 @@ with_locks() {
 
 for region in '' Ohio Ohio/Dayton Ohio/Dayton/North; do
   expect_exit 0 with_locks "$PROGRAM" show site $region --depth 3
+  expect_exit 0 with_locks "$PROGRAM" show site $region --turnout 60
   expect_exit 0 with_locks "$PROGRAM" pending site $region
 done
 expect_exit 0 with_locks "$PROGRAM" audit site
@@ -84,6 +85,8 @@ expect_exit 0 "$PROGRAM" pending wide
 expect_text out 'Nation, version 2: 0 of 5,000 final'
 grep '^A/B/' out > listed
 seq -f 'A/B/%g: disputed at revision 1, 1 outstanding' 5000 | cmp - listed
+expect_exit 0 "$PROGRAM" show wide --turnout 60 --depth 3
+expect_text out 'Nobody leads, with 5,000 expected at 60% turnout.'
 
 echo '{' > site/nation/page.json
 expect_exit 3 "$PROGRAM" audit site
