@@ -41,6 +41,7 @@ Ada leads by 190, with 190 outstanding. The lead could still change.
 | `totals show site Ohio/Dayton` | Prints a region's latest table, which may be ahead of its parent's row |
 | `totals show site --depth 2` | Also prints the very versions that the page names, two levels down |
 | `totals show site --version 0 --json` | Prints an earlier version, as a line of JSON for each page |
+| `totals show site --turnout 60` | Prints the votes that are still expected if 60% of the electorate votes |
 | `totals pending site Ohio` | Lists the places that aren't final or are disputed. It takes `--version` too |
 | `totals recover site` | Finishes the changes of importers that died, and waits for those still at work |
 | `totals audit site` | Checks every version of every page against the versions that it names |
@@ -62,6 +63,34 @@ disk failed or the site is damaged, and 4 if a report conflicted with another of
 
 **Readers don't sync.** A version that was seen just before a power cut may be taken back, and its number
 used again for a different page.
+
+## How many votes are still expected
+
+The outstanding votes include voters who will stay at home. To leave those out, give the turnout that you
+expect, as a whole number from 1 to 100:
+
+```sh
+totals show site --turnout 60
+```
+```
+Nation, version 1
+       Version  Ada  Bo  Expected  Electorate
+Ohio         1  220  30         0         300
+Utah         1    0   0        90         150
+Total           220  30        90         450
+Ada leads by 190, with 90 expected at 60% turnout. The lead could still change.
+```
+
+A place that isn't final is expected to end with that share of its electorate, rounded up, or with its
+report's votes if that's more. Here North is final and South is past 60% already, which leaves West's 90.
+A disputed place is expected to end with the most that any of its contents gives.
+
+**A turnout never makes a lead secure.** More people may vote than you expect, so a lead still has to
+exceed all the outstanding votes, which are 190 here.
+
+The option works with a region, `--version`, `--depth` and `--json`, where each line gains a last field,
+`expected`. It reads down to every place in the region, whatever the depth, so a damaged page anywhere on
+the way gives exit code 3 and no output.
 
 ## Finding and settling a dispute
 
@@ -135,6 +164,7 @@ With 50,000 places on a four-core machine, `init` took 7 s and an import of one 
 for every place took 118 s from one importer and 26 s from sixteen, and `audit` took 4 s. With two reports
 for every place, the site took 830 MB. With every place disputed, `pending` took under a second and 56 MB.
 Each version of a disputed place has all of its contents so far, so 3,000 of one revision took 212 MB.
+`show --turnout` took 0.4 s and 35 MB for a nation of 50,000 places.
 
 ## What's proved, and what isn't
 
@@ -175,6 +205,10 @@ Each version of a disputed place has all of its contents so far, so 3,000 of one
 - The outstanding votes and the disputes of the places that `pending` works out add up to those of its page,
   whatever it reads meanwhile, or else it fails. They're just the places that it found that aren't final and
   undisputed, with the most outstanding first.
+- The expected votes that are worked out for a place follow the rules above, with or without a dispute. A
+  region's are the sum of its rows', and each row's come from a page with that child's name and the row's
+  version and total, whatever is read meanwhile, or else it fails.
+- A page's expected votes never exceed its outstanding votes, and equal them at 100% turnout.
 - `show`, `pending` and `audit` only read files. They take no lock and never sleep.
 - No index, conversion or sum in this program's own code can panic, apart from counting by ones. The few
   panics that are written out aren't proved unreachable.
@@ -183,9 +217,9 @@ Each version of a disputed place has all of its contents so far, so 3,000 of one
 flock, a rename or a sync does, which file a region's page is kept in, or what other importers do meanwhile.
 They begin at the cells that the CSV reader gives, and end before anything is printed or the program exits.
 
-**Checked at run time:** a page is checked to add up whenever it's read. `show --depth`, `pending` and
-`audit` check each row and the candidates against the child's version on disk, and an importer does so on
-the way down to each of its places.
+**Checked at run time:** a page is checked to add up whenever it's read. `show --depth`, `show --turnout`,
+`pending` and `audit` check each row and the candidates against the child's version on disk, and an importer
+does so on the way down to each of its places.
 
 **Only tested:**
 - That the locks keep importers apart, that the journal outlasts a kill or a power cut, and that named
@@ -196,6 +230,7 @@ the way down to each of its places.
 - That the same reports end in the same votes, outstanding votes and disputes on a whole site, whatever
   their order, their repeats and their importers' deaths.
 - That `pending` finds and counts every place, even one with nothing outstanding, and the order of its ties.
+- That `show --turnout` succeeds on a sound site, even beside importers, and prints nothing on a damaged one.
 - That an importer makes that check before it changes anything, that damage elsewhere doesn't stop it,
   and that it absorbs the children that others have marked.
 - That a copy without its empty folders works just as the site does. src/copies.tests runs the same
