@@ -170,18 +170,20 @@ Each version of a disputed place has all of its contents so far, so 3,000 of one
 
 **Proved:**
 - Each candidate's count in a report is the number in the column with their name, and its revision and
-  status are those of its line. No report that was parsed is dropped. A file of reports that's refused
-  changes nothing.
+  status are those of its line. A file of reports that's refused changes nothing.
+- No report that was parsed is dropped. Where several lines have the same revision, status and counts, it's
+  only proved that one of them is kept.
 - Every page's total is the sum of its rows, for each candidate, the outstanding votes, the electorate and
   the disputed places. An undisputed place's total is its report. No page counts more votes than it has voters.
 - A disputed place counts as one dispute, with the fewest votes that any content gives each candidate. The
   rest of its largest content's sum is outstanding if they're all final, and otherwise the rest of its
   electorate is. The same contents give the same total in any order.
-- A page is only published as the next version of the one that it replaces, with the same electorate and
-  children, and no row going back to an older version. A polling place has either one content of a higher
-  revision, or the contents that it had and then a new one. A newer report, a new content or a newer row
-  that fits is always taken, unless the rows claim over 10^15 disputes. One that a page already has makes
-  no new version. A page either has every row that it's offered afterwards, or refuses them all.
+- A page is only published as the next version of the one that its importer read, with the same electorate
+  and children, and no row going back to an older version. A polling place's next version either brings a
+  higher revision, or adds one new content to those that it had.
+- A page takes every newer report, new content or newer row that fits its electorate and candidates, unless
+  the rows claim over 10^15 disputes. What it has already makes no new version. It takes all of the rows that
+  it's offered together, or refuses them all.
 - An importer asks for a region's lock, and gets it, before it reads the page that it will replace. It saves
   that page as an old version before it saves the new one. Each row that a parent absorbs is the version
   and total of a page that was read for that child, whose folder was then synced.
@@ -191,20 +193,23 @@ Each version of a disputed place has all of its contents so far, so 3,000 of one
 - An importer asks for a durable save of all its reports, in a slot where it found no entry after it got
   the lock. Whoever adopts an entry gets the lock first, and takes all the changes that it decodes.
 - Pages are only published while a journal entry is being carried. An entry is only removed after its
-  climb has returned and its reports have been checked for conflicts. An import that gets to its end works
-  out an exit code of 4 just when one of its own reports met a different one of the same revision.
+  climb has returned and its reports have been checked for conflicts.
+- An import that gets to its end works out an exit code of 4 just when one of its own reports has its place's
+  revision, but differs from the first content that came for it. So sending that first content again gives
+  0, though the place is still disputed.
 - An import that gets to its end works out that a place is outdated just when it has reports for that place,
-  and all of them were outdated. The two numbers are its highest revision for that place, and the higher one
-  that this report was judged against. Finishing an abandoned change names no outdated places.
+  and all of them were outdated. The message's two numbers are the file's highest revision for that place,
+  and the place's own revision at the time. Finishing an abandoned change names no outdated places.
 - The lead that's worked out for readers names the candidate with the most votes, and its margin is their
   gap to the nearest rival. It's secure just when that exceeds the outstanding votes. However those fall,
-  nobody catches up with a secure leader.
+  nobody catches up with a secure leader. A correction, a withdrawal or a new dispute can still undo the
+  lead, even one that has been sent but hasn't climbed to that page yet.
 - A secure lead would be secure whichever content of each dispute on its page were true. That's proved in
   three steps: for a place's total, from any page's rows to its total, and from a total to its lead. Joining
   them up over a whole map is only tested.
 - The outstanding votes and the disputes of the places that `pending` works out add up to those of its page,
-  whatever it reads meanwhile, or else it fails. They're just the places that it found that aren't final and
-  undisputed, with the most outstanding first.
+  whatever it reads meanwhile, or else it fails. Of the places that it found, it keeps just those that are
+  disputed or aren't final, with the most outstanding first.
 - The expected votes that are worked out for a place follow the rules above, with or without a dispute. A
   region's are the sum of its rows', and each row's come from a page with that child's name and the row's
   version and total, whatever is read meanwhile, or else it fails.
@@ -217,9 +222,13 @@ Each version of a disputed place has all of its contents so far, so 3,000 of one
 flock, a rename or a sync does, which file a region's page is kept in, or what other importers do meanwhile.
 They begin at the cells that the CSV reader gives, and end before anything is printed or the program exits.
 
+They also don't cover a site that's changed by hand, and two such changes can go unnoticed (see REVIEWS.md).
+If a site is replaced during an import, votes can go to the wrong candidate. If an older page of the nation is
+put back, later corrections are left out of it, and its later versions are overwritten.
+
 **Checked at run time:** a page is checked to add up whenever it's read. `show --depth`, `show --turnout`,
 `pending` and `audit` check each row and the candidates against the child's version on disk, and an importer
-does so on the way down to each of its places.
+does so on the way down to each of its places. The page that they start from isn't checked against its parent.
 
 **Only tested:**
 - That the locks keep importers apart, that the journal outlasts a kill or a power cut, and that named
@@ -231,11 +240,11 @@ does so on the way down to each of its places.
   their order, their repeats and their importers' deaths.
 - That `pending` finds and counts every place, even one with nothing outstanding, and the order of its ties.
 - That `show --turnout` succeeds on a sound site, even beside importers, and prints nothing on a damaged one.
-- That an importer makes that check before it changes anything, that damage elsewhere doesn't stop it,
-  and that it absorbs the children that others have marked.
+- That an importer checks the pages above its places before it changes anything, that damage elsewhere
+  doesn't stop it, and that it absorbs the children that others have marked.
 - That a copy without its empty folders works just as the site does. src/copies.tests runs the same
   commands on both.
-- Reading CSV, that every line is parsed and its report goes to that line's place, the rules for names, the
+- Reading CSV, that every line's report is kept and goes to that line's place, the rules for names, the
   first pages' rows, the printed tables, lists and JSON, the wording and order of the messages about conflicts and
   outdated places, the exit code of `recover`, and what `audit` finds and counts.
 
