@@ -7,7 +7,7 @@ import server/scenarios {
   CommandResult, kill, main_host, power_loss, read_file, run_command, write_file,
 }
 import ./helpers {
-  abandon, correction, expect_settled, header, hold_lock, import_lines, nation_votes, remove_tree,
+  abandon, correction, expect_settled, files_in, header, hold_lock, import_lines, nation_votes, remove_tree,
   with_full_count,
 }
 
@@ -18,14 +18,6 @@ const one_applied = "1 applied, 0 repeated, 0 outdated, 0 conflicting\n"
 fn remove_empty_folders() {
   main_host().run_function(() => {
     for entry in io.walk("site", _ => true).reversed() { _ = io.remove_folder_if_empty(entry.path) }
-  })
-}
-
-// The contents of each file, by its path below the folder.
-fn files_in(folder: Path) -> Map<Text, Text> {
-  main_host().run_function(() => {
-    files = io.walk(folder, _ => true).filter(entry => entry.stat.kind == :file)
-    Map.of(files, file => (file.name, io.read_text(file.path)))
   })
 }
 

@@ -79,6 +79,14 @@ pub fn remove_tree(folder: Str) {
   main_host().run_function(() => io.remove_tree(system.any_path(folder)))
 }
 
+// The contents of each file, by its path below the folder.
+pub fn files_in(folder: Path) -> Map<Text, Text> {
+  main_host().run_function(() => {
+    files = io.walk(folder, _ => true).filter(entry => entry.stat.kind == :file)
+    Map.of(files, file => (file.name, io.read_text(file.path)))
+  })
+}
+
 pub fn abandon(slot: Str, contents: Str) {
   write_file("site/journal/{slot}/changes.json", contents)
 }

@@ -88,6 +88,25 @@ seq -f 'A/B/%g: disputed at revision 1, 1 outstanding' 5000 | cmp - listed
 expect_exit 0 "$PROGRAM" show wide --turnout 60 --depth 3
 expect_text out 'Nobody leads, with 5,000 expected at 60% turnout.'
 
+# Half way through an import, its link is switched to a site that lists Bo first.
+{ echo state,town,place,electorate; seq -f 'S,T,P%g,100' 2000; } > town.csv
+{ echo state,town,place,revision,status,Ada,Bo; seq -f 'S,T,P%g,1,final,90,10' 2000; } > ada.csv
+expect_exit 0 "$PROGRAM" init first town.csv -c Ada -c Bo
+expect_exit 0 "$PROGRAM" init second town.csv -c Bo -c Ada
+cp -a second untouched
+ln -s first link
+places=first/nation/regions/S/regions/T/regions
+exec 9< $places/P1000
+flock 9
+"$PROGRAM" import link ada.csv > out 9<&- &
+timeout 120 sh -c "until [ -e $places/P999/version-0.json ]; do sleep 0.05; done"
+ln -sfn second link
+exec 9<&-
+wait $!
+diff -rq second untouched
+expect_exit 0 "$PROGRAM" show first
+expect_text out 'Ada leads by 160,000, with 0 outstanding.'
+
 echo '{' > site/nation/page.json
 expect_exit 3 "$PROGRAM" audit site
 
