@@ -7,7 +7,7 @@ import server/scenarios {
   CommandResult, kill, main_host, power_loss, read_file, run_command, write_file,
 }
 import ./helpers {
-  abandon, correction, expect_settled, files_in, header, hold_lock, import_lines, nation_votes, remove_tree,
+  abandon, correction, expect_settled, files_in, header, hold_lock, import_lines, names_in, nation_votes, remove_tree,
   with_full_count,
 }
 
@@ -150,10 +150,6 @@ fn back_up(chance: Small) {
       }
     }
   })
-}
-
-fn names_in(folder: Path) -> List<Text> {
-  main_host().run_function(() => io.walk(folder, _ => true).map(entry => entry.name))
 }
 
 test "every command does the same on a copy as on the original" (

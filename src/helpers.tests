@@ -56,8 +56,8 @@ pub fn expect_settled() {
 }
 
 // The nation's total comes before its rows.
-pub fn nation_votes() -> Text {
-  shown = run_command("show site --json").stdout
+pub fn nation_votes(site: Str = "site") -> Text {
+  shown = run_command("show {site} --json").stdout
   (shown.cut_text(`"votes":[`).1 else panic("a page has votes")).cut(']').0
 }
 
@@ -85,6 +85,10 @@ pub fn files_in(folder: Path) -> Map<Text, Text> {
     files = io.walk(folder, _ => true).filter(entry => entry.stat.kind == :file)
     Map.of(files, file => (file.name, io.read_text(file.path)))
   })
+}
+
+pub fn names_in(folder: Path) -> List<Text> {
+  main_host().run_function(() => io.walk(folder, _ => true).map(entry => entry.name))
 }
 
 pub fn abandon(slot: Str, contents: Str) {

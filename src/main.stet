@@ -33,6 +33,29 @@ claim never uses files except [
 
 claim never uses sites.Turn.publish except [journal.Entry.carry]
 
+// A path may come to lead to another site, so a site's files are only reached through a folder that
+// is held open. See `run` too.
+claim never uses files except [
+  read_input,
+  io.Folder.open_to_read,
+  io.Folder.open_to_edit,
+  io.Folder.open_or_create,
+  io.Folder.subfolder,
+  io.Folder.exists,
+  io.Folder.stat,
+  io.Folder.list_names,
+  io.Folder.read,
+  io.Folder.lock,
+  io.Folder.make_folders,
+  io.Folder.open_to_write,
+  io.Folder.save,
+  io.Folder.rename,
+  io.Folder.remove,
+  io.Folder.remove_tree,
+  io.Folder.sync,
+  io.Folder.sync_tree,
+]
+
 // An entry stays in the journal until it has been carried and its conflicts have been reported, so
 // that a death loses neither.
 claim before journal.Entry.discard(entry) inside import_reports, finish_slot {
@@ -99,6 +122,9 @@ fn report(exit_code: u8, message: Str) -> u8 {
 fn print(line: Str) { io.with_stdout(add => add("{line}\n")) }
 
 fn run(command: Command) -> u8 {
+  // The site's path is only looked up once.
+  claim io.Folder.open_to_read.calls.size + io.Folder.open_to_edit.calls.size + io.Folder.open_or_create.calls.size <= 1
+
   match command {
     :init(site, map, options) => init(site.path(), map, options)
     :import_reports(site, reports) => import_reports(Site.open(site.path()), reports)

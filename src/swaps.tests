@@ -1,9 +1,13 @@
 // Sites that are moved or replaced while a command is at work on them.
 import file_details
 import io
+import sim
 import tasks
-import server/scenarios { CommandResult, main_host, run_command, wait }
-import ./helpers { expect_settled, files_in, hold_lock, import_lines, nation_votes, with_election }
+import server/scenarios { CommandResult, main_host, run_command, wait, write_file }
+import ./helpers {
+  abandon, expect_settled, files_in, hold_lock, import_lines, names_in, nation_votes, remove_tree,
+  utah_entry, with_election,
+}
 
 const two_reports: [Str] = ["Ohio,Dayton,North,1,final,90,10", "Utah,Provo,West,1,final,90,10"]
 
@@ -11,6 +15,8 @@ const two_reports: [Str] = ["Ohio,Dayton,North,1,final,90,10", "Utah,Provo,West,
 const other_init = "init other map.csv -c Bo -c Ada"
 
 fn rename(from: Path, to: Path) { main_host().run_function(() => io.rename(from, to)) }
+
+fn exists(path: Path) -> Bool { main_host().run_function(() => io.exists(path)) }
 
 fn link_site_to(target: Path) {
   main_host().run_function(() => {
@@ -50,9 +56,145 @@ test "an import finishes where it began if its link is switched" with scenarios 
 test "an import follows a site that's moved, and makes nothing at its old path" with scenarios {
   with_election(() => {
     expect_import_despite(() => rename("site", "first"))
-    expect not main_host().run_function(() => io.exists("site"))
+    expect not exists("site")
     rename("first", "site")
     expect nation_votes() == "180,20"
     expect_settled()
+  })
+}
+
+type Swap = relink | move_away | move_both | move_contents | remove_and_move
+
+// Leaves what was the site at `first`, unless it's removed, and as a rule the other at `site`.
+fn Swap.carry_out(self) {
+  match self {
+    :relink => link_site_to("other")
+    :move_away => rename("site", "first")
+    :move_both => {
+      rename("site", "first")
+      rename("other", "site")
+    }
+    :move_contents => {
+      main_host().run_function(() => io.make_folders("first"))
+      for part in ["nation", "journal"] {
+        rename("site/{part}", "first/{part}")
+        rename("other/{part}", "site/{part}")
+      }
+    }
+    :remove_and_move => {
+      remove_tree("site")
+      rename("other", "site")
+    }
+  }
+}
+
+// Each site has an abandoned change of its own, which mustn't cross over either.
+test "whenever its site is swapped, a command changes just one site, rightly" with scenarios {
+  set_time_limit(10m)
+  run_as_written()
+  swap = each(Swap.all)
+  imports = each(false, true)
+  with_election(() => {
+    expect run_command(other_init).exit_code == 0
+    abandon("0", utah_entry)
+    write_file("other/journal/0/changes.json", utah_entry.replace("[1,3]", "[5,7]"))
+    (first_files, other_files, other_names) =
+      (files_in("site"), files_in("other"), names_in("other"))
+    if swap == :relink {
+      rename("site", "first")
+      link_site_to("first")
+    }
+
+    operation = each(1..=400)
+    (result, swapped) = sim.pause_at_file_operation(
+      operation,
+      1m,
+      () => if imports { import_lines(two_reports[..1]) } else { run_command("recover site") },
+      _ => swap.carry_out(),
+    )
+
+    if operation == 400 { expect swapped is none }  // So no operation was left out.
+    if swapped is none { swap.carry_out() }
+
+    if swap == :move_away {
+      expect not exists("site")
+    } else if files_in("site") != other_files {
+      // The swap came before the command looked at the site.
+      expect result.exit_code == 0 and nation_votes() == if imports { "15,97" } else { "5,7" }
+      if swap != :remove_and_move { expect files_in("first") == first_files }
+      return
+    } else if swap != :move_contents {
+      expect names_in("site") == other_names
+    }
+
+    if swap == :remove_and_move { return }
+    if result.exit_code == 1 {
+      expect swap == :move_away and files_in("first") == first_files
+      return
+    }
+
+    finished = if imports { "91,13" } else { "1,3" }
+    if result.exit_code == 0 {
+      expect nation_votes("first") == finished
+    } else {
+      expect result.exit_code == 3
+    }
+
+    has_begun = run_command("show first Ohio/Dayton/North").stdout.contains("revision 1")
+    expect run_command("recover first").exit_code == 0
+    expect nation_votes("first") == finished or (not has_begun and nation_votes("first") == "1,3")
+    expect run_command("audit first").stdout.ends_with("0 climbing and 0 unfinished imports\n")
+  })
+}
+
+test "whenever an election is started over, it gets no reports meant for the last" with scenarios {
+  set_time_limit(10m)
+  run_as_written()
+  removed = each("site", "site/nation")
+  with_election(() => {
+    operation = each(1..=250)
+    (imported, started) = sim.pause_at_file_operation(
+      operation,
+      1m,
+      () => import_lines(two_reports[..1]),
+      _ => {
+        remove_tree(removed)
+        run_command(other_init.replace("other", "site"))
+      },
+    )
+
+    if operation == 250 { expect started is none }  // So no operation was left out.
+
+    // It's refused once the reports are in the journal.
+    if started?.exit_code != 0 { return }
+    expect run_command("recover site") == CommandResult {}
+    expect nation_votes() == "0,0" or (imported.exit_code == 0 and nation_votes() == "10,90")
+    expect_settled()
+  })
+}
+
+test "whenever its link is switched, init changes just one folder" with scenarios {
+  set_time_limit(10m)
+  run_as_written()
+  with_election(() => {
+    rename("site", "other")
+    untouched = names_in("other")
+    main_host().run_function(() => io.make_folders("first"))
+    link_site_to("first")
+    operation = each(1..=300)
+    (started, swapped) = sim.pause_at_file_operation(
+      operation,
+      1m,
+      () => run_command("init site map.csv -c Cy"),
+      _ => link_site_to("other"),
+    )
+
+    if operation == 300 { expect swapped is none }  // So no operation was left out.
+    expect names_in("other") == untouched
+    if started.exit_code == 0 {
+      expect run_command("audit first").exit_code == 0
+    } else {
+      expect started.exit_code == 1 and names_in("first").is_empty()
+    }
   })
 }
