@@ -20,9 +20,14 @@
 12. A table's expected votes add up, and come from the very versions that it names, even while importers
     are at work.
 13. A page's expected votes never exceed its outstanding votes, and equal them at 100% turnout.
+14. An import never changes a site other than the one that its reports were checked against.
 
 ## Other rules that a user would notice
 - A site holds one contest, and its map and candidates are fixed by `init`.
+- A command stays with the site that its path led to when it started, even if that's moved or replaced. If
+  just `nation/` is replaced, an import or `recover` finishes in the old one or exits with 3.
+- A site's path may be a link, but a link inside a site isn't followed, and gives exit code 3. Even a reader
+  has to be allowed to list the site's folder and `nation/`.
 - A name is 1 to 255 bytes, with no slash, control character, leading dot or outer space. Names are
   compared byte for byte. A candidate can't share a name with another column of the reports. A table
   shows a direction mark or a line separator in a name as U+FFFD, and JSON keeps it.

@@ -158,6 +158,8 @@ has one for damage, and exits with 3.
   marked children in one version, and their own importers find that work done.
 - The kernel unlocks a dead importer's slot, and the next `import` or `recover` carries its reports
   again. A page only takes what's newer than it has, so nothing is applied twice.
+- A command opens its site's folder once and works through that, so it stays with that site if the folder
+  is moved or a link to it is switched.
 - A copy of a site needs all of its files, but none of its empty folders. Importers make those as needed.
 
 With 50,000 places on a four-core machine, `init` took 7 s and an import of one report 10 ms. A report
@@ -214,6 +216,7 @@ Each version of a disputed place has all of its contents so far, so 3,000 of one
   region's are the sum of its rows', and each row's come from a page with that child's name and the row's
   version and total, whatever is read meanwhile, or else it fails.
 - A page's expected votes never exceed its outstanding votes, and equal them at 100% turnout.
+- A command opens its site's path once, and only reaches the site's files through folders that it has open.
 - `show`, `pending` and `audit` only read files. They take no lock and never sleep.
 - No index, conversion or sum in this program's own code can panic, apart from counting by ones. The few
   panics that are written out aren't proved unreachable.
@@ -222,9 +225,10 @@ Each version of a disputed place has all of its contents so far, so 3,000 of one
 flock, a rename or a sync does, which file a region's page is kept in, or what other importers do meanwhile.
 They begin at the cells that the CSV reader gives, and end before anything is printed or the program exits.
 
-They also don't cover a site that's changed by hand, and two such changes can go unnoticed (see REVIEWS.md).
-If a site is replaced during an import, votes can go to the wrong candidate. If an older page of the nation is
-put back, later corrections are left out of it, and its later versions are overwritten.
+They also don't cover a site that's changed by hand. Move or replace a site whole: nothing notices another
+election's files that are copied over it during an import, or its journal beside another election's pages.
+If an older page of the nation is put back, later corrections are left out of it, and its later versions are
+overwritten.
 
 **Checked at run time:** a page is checked to add up whenever it's read. `show --depth`, `show --turnout`,
 `pending` and `audit` check each row and the candidates against the child's version on disk, and an importer
@@ -242,6 +246,7 @@ does so on the way down to each of its places. The page that they start from isn
 - That `show --turnout` succeeds on a sound site, even beside importers, and prints nothing on a damaged one.
 - That an importer checks the pages above its places before it changes anything, that damage elsewhere
   doesn't stop it, and that it absorbs the children that others have marked.
+- That a command changes no other site, wherever in its work its own is moved, replaced or started over.
 - That a copy without its empty folders works just as the site does. src/copies.tests runs the same
   commands on both.
 - Reading CSV, that every line's report is kept and goes to that line's place, the rules for names, the

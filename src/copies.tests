@@ -7,8 +7,8 @@ import server/scenarios {
   CommandResult, kill, main_host, power_loss, read_file, run_command, write_file,
 }
 import ./helpers {
-  abandon, correction, expect_settled, files_in, header, hold_lock, import_lines, names_in, nation_votes, remove_tree,
-  with_full_count,
+  abandon, correction, expect_settled, files_in, header, hold_lock, import_lines, names_in,
+  nation_votes, remove_tree, with_full_count,
 }
 
 const dayton = "site/nation/regions/Ohio/regions/Dayton"

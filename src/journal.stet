@@ -16,86 +16,118 @@ data Saved { changes: List<Change> }
 
 Saved is Json { is_saved = true }
 
-// Changes that are durable in a slot that this process has locked.
-pub unique type Entry { pub readonly changes: List<Change>, site: Site, slot: Text, lock: io.Lock }
+// A slot that this process has locked. Its folder is held open, like the site's.
+type LockedSlot { folder: io.Folder, lock: io.Lock }
+
+// Changes that are durable in such a slot.
+pub unique type Entry { pub readonly changes: List<Change>, site: read Site, slot: LockedSlot }
+
+const journal_folder = "journal"
+const entry_file = "changes.json"
 
 pub fn record(site: Site, changes: [Change]) -> Entry {
   claim if succeeds { result.changes == changes }
 
   // All of the changes are saved durably, in the slot that the entry has locked.
   claim if succeeds {
-    io.save(entry_file(site, result.slot), json.encode(Saved { changes }), true) returned _
+    io.Folder.save(
+      result.slot.folder,
+      entry_file,
+      json.encode(Saved { changes }),
+      _,
+      true,
+    ) returned _
   }
 
   // A dead importer's entry is never written over.
-  claim before io.save(file, _, _) {
-    any lock_if_free(_, slot) returned some(_) { file == entry_file(site, slot) }
+  claim before io.Folder.save(folder, _, _, _, _) {
+    any lock_if_free(_, _) returned some(slot) { identical(folder, slot.folder) }
   }
 
-  // Its sync also keeps the tree's own name, which an init that was killed may not have synced.
-  io.make_folders(journal_folder(site))
+  site.check_in_place()
 
-  earlier_slots = slots(site)
+  // Its sync also keeps the tree's own name, which an init that was killed may not have synced.
+  site.top.make_folders(journal_folder)
+
+  earlier_slots = slots(site.top)
   var number = 0
   loop {
-    slot = "{number}"
+    name = "{number}"
     number += 1
 
     // Another user's slot may be closed to this one. If a new one is too, so would the next be.
-    free = lock_if_free(site, slot) catch e {
-      if e.reason is :denied and earlier_slots.has(slot) { continue }
+    free = lock_if_free(site, name) catch e {
+      if e.reason is :denied and earlier_slots.has(name) { continue }
       fail e
     }
 
-    lock = take free else continue
-    io.sync(journal_folder(site))
-    io.save(entry_file(site, slot), json.encode(Saved { changes }))
-    return Entry { changes, site, slot, lock }
+    slot = take free else continue
+    site.top.sync(journal_folder)
+    slot.folder.save(entry_file, json.encode(Saved { changes }))
+
+    // From now on `init` refuses the folder, but it may have started a new election just before.
+    site.check_in_place() catch Damaged(e) {
+      slot.folder.remove(entry_file)
+      fail e
+    }
+
+    return Entry { changes, site, slot }
   }
 }
 
 // Returns none if the slot is in use, or holds changes that were abandoned.
-fn lock_if_free(site: Site, slot: Str) -> io.Lock? {
-  claim before io.exists(_) { try_lock(_, slot, _) returned some(_) }
-  claim if succeeds and result is not none { io.exists(entry_file(site, slot)) returned false }
+fn lock_if_free(site: Site, name: Str) -> LockedSlot? {
+  claim before io.Folder.exists(_, _) { try_lock(_, name, _) returned some(_) }
+  claim if succeeds and result is some(slot) {
+    io.Folder.exists(slot.folder, entry_file) returned false
+  }
 
-  io.make_folders(slot_folder(site, slot), durable: false)
-  lock = try try_lock(site, slot, wait: 0s)
-  if is_unfinished(site, slot) { none } else { lock }
+  site.top.make_folders(slot_folder(name), durable: false)
+  slot = try try_lock(site, name, wait: 0s)
+  if slot.folder.exists(entry_file) { none } else { slot }
 }
 
-pub fn slots(site: Site) -> List<Text> {
-  io.list_names(journal_folder(site)) catch io.Error { reason: :missing, .. } { [] }
+// `top` is the site's folder, which needn't have an election yet.
+pub fn slots(top: io.Folder) -> List<Text> {
+  top.list_names(journal_folder) catch io.Error { reason: :missing, .. } { [] }
 }
 
-pub fn unfinished_count(site: Site) -> Int { slots(site).count(slot => is_unfinished(site, slot)) }
+pub fn unfinished_count(top: io.Folder) -> Int {
+  slots(top).count(name => is_unfinished(top, name))
+}
 
 // Whether the slot holds changes. Their importer may be dead or alive.
-fn is_unfinished(site: Site, slot: Str) -> Bool { io.exists(entry_file(site, slot)) }
+fn is_unfinished(top: io.Folder, name: Str) -> Bool {
+  top.exists("{slot_folder(name)}/{entry_file}")
+}
 
 // Returns none if the slot's changes have been finished, or it's still locked after `wait`.
-pub fn adopt(site: Site, slot: Str, wait: Duration) -> Entry? {
+pub fn adopt(site: Site, name: Str, wait: Duration) -> Entry? {
   // The entry has just what was read from the slot, once nobody else could change that.
-  claim before io.read(file, _) {
-    file == entry_file(site, slot) and try_lock(_, slot, _) returned some(_)
+  claim before io.Folder.read(folder, file, _) {
+    file == entry_file and any try_lock(_, locked, _) returned some(slot) {
+      locked == name and identical(folder, slot.folder)
+    }
   }
 
   claim if succeeds and result is some(entry) {
-    entry.slot == slot
-      and any json.decode_saved<Saved>(_) returned saved { saved.changes == entry.changes }
+    any try_lock(_, locked, _) returned some(slot) {
+      locked == name and identical(slot, entry.slot)
+    } and any json.decode_saved<Saved>(_) returned saved { saved.changes == entry.changes }
   }
 
-  if not is_unfinished(site, slot) { return none }
-  lock = try try_lock(site, slot, wait)
-  bytes = io.read(entry_file(site, slot)) catch io.Error { reason: :missing, .. } { return none }
+  if not is_unfinished(site.top, name) { return none }
+  slot = try try_lock(site, name, wait)
+  bytes = slot.folder.read(entry_file) catch io.Error { reason: :missing, .. } { return none }
+  site.check_in_place()
   saved = json.decode_saved<Saved>(bytes) catch e {
     fail Damaged { message: "its entry in the journal is damaged: {e}" }
   }
 
   // Its importer may have died before this sync. A power cut could then take the entry away after
   // part of it has been applied.
-  io.sync(slot_folder(site, slot))
-  Entry { changes: saved.changes, site, slot, lock }
+  slot.folder.sync()
+  Entry { changes: saved.changes, site, slot }
 }
 
 // If this fails, the entry stays for the next importer.
@@ -105,12 +137,12 @@ pub fn Entry.carry(self) -> List<Outcome> {
   climbs.carry(@site, @changes)
 }
 
-pub fn Entry.discard(self) { io.remove(entry_file(@site, @slot)) }
+pub fn Entry.discard(self) { @slot.folder.remove(entry_file) }
 
-fn try_lock(site: Site, slot: Str, wait: Duration) -> io.Lock? {
-  io.lock("{slot_folder(site, slot)}/", wait) catch io.Error { reason: :busy, .. } { none }
+fn try_lock(site: Site, name: Str, wait: Duration) -> LockedSlot? {
+  folder = site.top.subfolder(slot_folder(name))
+  lock = folder.lock(wait) catch io.Error { reason: :busy, .. } { return none }
+  LockedSlot { folder, lock }
 }
 
-fn journal_folder(site: Site) -> Path { "{site.folder}/journal" }
-fn slot_folder(site: Site, slot: Str) -> Path { "{journal_folder(site)}/{slot}" }
-fn entry_file(site: Site, slot: Str) -> Path { "{slot_folder(site, slot)}/changes.json" }
+fn slot_folder(name: Str) -> Text { "{journal_folder}/{name}" }

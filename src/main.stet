@@ -22,6 +22,7 @@ import ./views
 claim never uses files except [
   files.read,
   sites.create,
+  Site.open_to_edit,
   Site.take_turn,
   Site.make_durable,
   sites.Turn.publish,
@@ -66,7 +67,7 @@ claim before journal.Entry.discard(entry) inside import_reports, finish_slot {
 
 // A region is only locked to carry a change, and nothing sleeps except to wait for a lock.
 claim never uses Site.take_turn except [journal.Entry.carry]
-claim never uses Timer.sleep except [io.lock]
+claim never uses Timer.sleep except [io.Folder.lock]
 
 // Carries polling results up a tree of regional pages whose parts always add up.
 type Command =
@@ -122,16 +123,17 @@ fn report(exit_code: u8, message: Str) -> u8 {
 fn print(line: Str) { io.with_stdout(add => add("{line}\n")) }
 
 fn run(command: Command) -> u8 {
-  // The site's path is only looked up once.
-  claim io.Folder.open_to_read.calls.size + io.Folder.open_to_edit.calls.size + io.Folder.open_or_create.calls.size <= 1
+  // The site's path is only looked up once. `open_or_create` counts as `open_to_edit`, which it
+  // calls.
+  claim io.Folder.open_to_read.calls.size + io.Folder.open_to_edit.calls.size <= 1
 
   match command {
     :init(site, map, options) => init(site.path(), map, options)
-    :import_reports(site, reports) => import_reports(Site.open(site.path()), reports)
-    :recover(site) => recover(Site.open(site.path()))
-    :show(site, region, options) => show(Site.open(site.path()), region, options)
-    :pending(site, region, options) => pending(Site.open(site.path()), region, options)
-    :audit(site) => audit(Site.open(site.path()))
+    :import_reports(site, reports) => import_reports(Site.open_to_edit(site.path()), reports)
+    :recover(site) => recover(Site.open_to_edit(site.path()))
+    :show(site, region, options) => show(Site.open_to_read(site.path()), region, options)
+    :pending(site, region, options) => pending(Site.open_to_read(site.path()), region, options)
+    :audit(site) => audit(Site.open_to_read(site.path()))
   }
 }
 
@@ -199,7 +201,11 @@ fn import_reports(site: Site, reports: cli.FileOrDash) -> u8 {
 }
 
 // The first pass doesn't wait, so that a dead importer's change isn't held up behind a slow one's.
-fn recover(site: Site) -> u8 { finish_abandoned(site, waits: [0s, forever]) }
+fn recover(site: Site) -> u8 {
+  exit_code = finish_abandoned(site, waits: [0s, forever])
+  site.check_in_place()  // Otherwise it may have looked in another election's journal.
+  exit_code
+}
 
 // Goes through the journal once for each of `waits`, and waits that long for each importer that's
 // still alive. Returns the exit code.
@@ -209,7 +215,7 @@ fn finish_abandoned(site: Site, waits: [Duration]) -> u8 {
 
   var exit_code: u8 = 0, failed_slots = Set<Text>()
   for wait in waits {
-    for slot in journal.slots(site) {
+    for slot in journal.slots(site.top) {
       if failed_slots.has(slot) { continue }
       code = finish_slot(site, slot, wait) catch failure {
         reason = match failure {
@@ -361,7 +367,8 @@ fn audit(site: Site) -> u8 {
   claim never uses files except [files.read]
 
   counts = audits.audit(site)
-  unfinished = journal.unfinished_count(site).with_noun("unfinished import", "unfinished imports")
+  unfinished =
+    journal.unfinished_count(site.top).with_noun("unfinished import", "unfinished imports")
   checked = "{counts.regions} regions and {counts.versions} versions"
   print("{checked} add up, with {counts.climbing} climbing and {unfinished}")
   0

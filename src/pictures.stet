@@ -8,7 +8,7 @@ import ./sites { Site }
 import ./tallies { Count }
 
 // Each page is read when it's first needed.
-pub type Picture { site: Site, pages: Map<Region, Page> }
+pub type Picture { site: read Site, pages: Map<Region, Page> }
 
 pub fn Picture.new(site: Site, top: Page) -> Picture {
   Picture { site, pages: Map.of_pairs([(top.region, top)]) }

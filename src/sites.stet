@@ -13,49 +13,72 @@ import ./journal
 import ./pages { Page, Row, Version, follows }
 import ./regions { Name, Region }
 
-pub type Site { pub readonly folder: Path }
+// Both folders are held open, so it stays the same site whatever is moved, or put at its path.
+pub type Site { pub readonly top: io.Folder, tree: io.Folder }
+
+const tree_name = "nation"
+const draft_name = ".nation-draft"
 
 // Builds the tree under another name and then renames it, so that it appears whole or not at all.
-pub fn create(top: Path, first_pages: [Page]) {
-  site = Site { folder: top }
-  io.make_folders(top)
-  _lock = io.lock("{top}/", wait: 0s) catch io.Error { reason: :busy, .. } {
+pub fn create(path: Path, first_pages: [Page]) {
+  top = io.Folder.open_or_create(path)
+  _lock = top.lock(wait: 0s) catch io.Error { reason: :busy, .. } {
     fail Refused { message: "another init is at work on the site" }
   }
 
-  if io.exists(site.tree()) {
-    io.sync(top)  // The init that made it may have died before this.
+  if top.exists(tree_name) {
+    top.sync()  // The init that made it may have died before this.
     fail Refused { message: "the site already has an election" }
   }
 
-  if journal.unfinished_count(site) > 0 {
+  if journal.unfinished_count(top) > 0 {
     fail Refused { message: "the site's journal has an unfinished import from an earlier election" }
   }
 
-  draft: Path = "{top}/.nation-draft"
-  io.remove_tree(draft)
+  top.remove_tree(draft_name)
+  top.make_folders(draft_name, durable: false)
+  draft = top.subfolder(draft_name)
   for page in first_pages {
-    folder = folder_below(draft, page.region)
-    io.make_folders(folder, durable: false)
-    if not page.region.is_place() { io.make_folders("{folder}/waiting", durable: false) }
-    io.save("{folder}/page.json", json.encode(page), durable: false)
+    folder = if page.region.is_place() {
+      folder_of(page.region)
+    } else {
+      waiting_folder(page.region)
+    }
+
+    draft.make_folders(folder, durable: false)
+    draft.save(latest_file(page.region), json.encode(page), durable: false)
   }
 
-  io.sync_tree(draft)
-  io.rename(draft, site.tree())
+  draft.sync_tree()
+  top.rename(draft_name, tree_name)
 }
 
-// Returns the site that `create` made in this folder.
-pub fn Site.open(folder: Path) -> Site {
-  site = Site { folder }
-  if not io.exists(site.tree()) { fail Refused { message: "the site has no election" } }
-  site
+// These return the site that `create` made in that folder.
+pub fn Site.open_to_read(path: Path) -> Site { open(() => io.Folder.open_to_read(path)) }
+pub fn Site.open_to_edit(path: Path) -> Site { open(() => io.Folder.open_to_edit(path)) }
+
+fn open(open_top: fn() -> io.Folder fails io.Error) -> Site {
+  no_election = Refused { message: "the site has no election" }
+  top = open_top() catch io.Error { reason: :missing | :not_folder, .. } { fail no_election }
+  tree = top.subfolder(tree_name) catch io.Error { reason: :missing, .. } { fail no_election }
+  Site { top, tree }
+}
+
+// The journal is beside the tree, so it's another election's if the tree has been replaced.
+pub fn Site.check_in_place(self) {
+  if @top.stat(tree_name) is some(found)
+      and @tree.stat() is some(held)
+      and found.is_same_file(held) {
+    return
+  }
+
+  fail Damaged { message: "the site's election has been moved or replaced" }
 }
 
 // Returns none if the map has no such region.
 pub fn Site.find(self, region: Region) -> Page? {
   // A folder may have been lost, so only the parent's page can say that there never was one.
-  if not io.exists(@folder_of(region)) and region.parent_and_name() is some((parent, name)) {
+  if not @tree.exists(folder_of(region)) and region.parent_and_name() is some((parent, name)) {
     if not (try @find(parent)).rows.has(name) { return none }
   }
 
@@ -63,7 +86,7 @@ pub fn Site.find(self, region: Region) -> Page? {
 }
 
 // This needs no lock, since a page is replaced whole.
-pub fn Site.latest(self, region: Region) -> Page { read_page(@latest_file(region), region) }
+pub fn Site.latest(self, region: Region) -> Page { @read_page(latest_file(region), region) }
 
 // Returns that version of the region whose latest page is `latest`, or none if it's still to come.
 pub fn Site.version_of(self, latest: Page, version: Version) -> Page? {
@@ -73,7 +96,7 @@ pub fn Site.version_of(self, latest: Page, version: Version) -> Page? {
 
   if version > latest.version { return none }
   if version == latest.version { return latest }
-  page = read_page(@version_file(latest.region, version), latest.region)
+  page = @read_page(version_file(latest.region, version), latest.region)
   if page.version != version {
     fail Damaged {
       message: "version {page.version} of {page.region.title()} is filed as {version}",
@@ -115,7 +138,7 @@ pub fn Site.durable_row(self, region: Region) -> Row {
 
   // A sync before the read could miss a version that came in between.
   claim if succeeds {
-    after Site.latest returned _ { io.sync(@folder_of(region)) returned _ }
+    after Site.latest returned _ { io.Folder.sync(@tree, folder_of(region)) returned _ }
   }
 
   row = @latest(region).row()
@@ -124,19 +147,18 @@ pub fn Site.durable_row(self, region: Region) -> Row {
 }
 
 pub fn Site.make_durable(self, region: Region) {
-  claim if succeeds { io.sync(@folder_of(region)) returned _ }
+  claim if succeeds { io.Folder.sync(@tree, folder_of(region)) returned _ }
 
-  io.sync(@folder_of(region))
+  @tree.sync(folder_of(region))
 }
 
 // The right to publish a region's next version. `page` stays its latest for as long as this is
 // held.
-pub unique type Turn { pub readonly page: Page, site: Site, lock: io.Lock }
+pub unique type Turn { pub readonly page: Page, site: read Site, lock: io.Lock }
 
-// Waits for an flock on the region's folder, which the kernel releases if its holder dies.
 pub fn Site.take_turn(self, region: Region) -> Turn {
   // The page is only read once nobody else can replace it, however long that takes.
-  claim before Site.latest(_, _) { io.lock(@lock_of(region), forever, false) returned _ }
+  claim before Site.latest(_, _) { Site.lock(_, region) returned _ }
   claim if succeeds {
     last Site.latest returned page and identical(result.page, page)
   }
@@ -145,7 +167,7 @@ pub fn Site.take_turn(self, region: Region) -> Turn {
     result.page.region == region and result.page.has_next_version()
   }
 
-  lock = io.lock(@lock_of(region))
+  lock = @lock(region)
   page = @latest(region)
   if not page.has_next_version() {
     fail Damaged { message: "{region.title()} has run out of versions" }
@@ -154,24 +176,43 @@ pub fn Site.take_turn(self, region: Region) -> Turn {
   Turn { page, site: self, lock }
 }
 
+// Waits for an flock on the region's folder, which the kernel releases if its holder dies.
+fn Site.lock(self, region: Region) -> io.Lock {
+  claim if succeeds {
+    any io.Folder.lock(folder, wait, is_shared) returned _ {
+      wait == forever
+        and not is_shared
+        and if region.names.is_empty() {
+          identical(folder, @tree)
+        } else {
+          io.Folder.subfolder(@tree, folder_of(region)) returned folder
+        }
+    }
+  }
+
+  if region.names.is_empty() { @tree.lock() } else { @tree.subfolder(folder_of(region)).lock() }
+}
+
 pub fn Turn.publish(take self, next: Page) {
   proved require follows(@page, next)
   claim if succeeds {
-    io.save(@site.latest_file(@page.region), json.encode(next), true) returned _
+    io.Folder.save(@site.tree, latest_file(@page.region), json.encode(next), _, true) returned _
   }
 
   // The old page is put away first, so a version that has been named can always be read.
-  claim before io.save(file, _, _) {
-    file == @site.version_file(@page.region, @page.version)
-      or io.save(
-        @site.version_file(@page.region, @page.version),
+  claim before io.Folder.save(_, file, _, _, _) {
+    file == version_file(@page.region, @page.version)
+      or io.Folder.save(
+        @site.tree,
+        version_file(@page.region, @page.version),
         json.encode(@page),
+        _,
         true,
       ) returned _
   }
 
-  io.save(@site.version_file(@page.region, @page.version), json.encode(@page))
-  io.save(@site.latest_file(@page.region), json.encode(next))
+  @site.tree.save(version_file(@page.region, @page.version), json.encode(@page))
+  @site.tree.save(latest_file(@page.region), json.encode(next))
   @site.mark_waiting(@page.region)
 }
 
@@ -179,26 +220,26 @@ pub fn Turn.publish(take self, next: Page) {
 // so it needn't be durable, and nothing is lost if the importer that takes it dies.
 fn Site.mark_waiting(self, region: Region) {
   (parent, name) = region.parent_and_name() else return
-  folder = @waiting_folder(parent)
-  mark: Path = "{folder}/{name}"
-  _ = io.open_to_write(mark, durable: false) catch io.Error { reason: :missing, .. } {
-    io.make_folders(folder, durable: false)
-    io.open_to_write(mark, durable: false)
+  folder = waiting_folder(parent)
+  mark = "{folder}/{name}"
+  _ = @tree.open_to_write(mark, durable: false) catch io.Error { reason: :missing, .. } {
+    @tree.make_folders(folder, durable: false)
+    @tree.open_to_write(mark, durable: false)
   }
 }
 
 // Removes the marks of the children that are waiting, and returns their names. Read their pages
 // after this, so that a version that comes in between leaves a new mark.
 pub fn Turn.take_waiting(self) -> List<Name> {
-  folder = @site.waiting_folder(@page.region)
-  marks = io.list_names(folder) catch io.Error { reason: :missing, .. } { return [] }
+  folder = waiting_folder(@page.region)
+  marks = @site.tree.list_names(folder) catch io.Error { reason: :missing, .. } { return [] }
   names = marks.filter_map(name => Name.of(name)).filter(name => @page.rows.has(name))
-  for name in names { io.remove("{folder}/{name}", durable: false) }
+  for name in names { @site.tree.remove("{folder}/{name}", durable: false) }
   names
 }
 
-fn read_page(file: Path, region: Region) -> Page {
-  page = json.decode_saved<Page>(io.read(file)) catch json.Error(e) {
+fn Site.read_page(self, file: Str, region: Region) -> Page {
+  page = json.decode_saved<Page>(@tree.read(file)) catch json.Error(e) {
     fail Damaged { message: "a page of {region.title()} is damaged: {e}" }
   }
 
@@ -209,23 +250,17 @@ fn read_page(file: Path, region: Region) -> Page {
   page
 }
 
-fn Site.latest_file(self, region: Region) -> Path { "{@folder_of(region)}/page.json" }
+// These paths start at the nation's folder.
+fn latest_file(region: Region) -> Text { path_in(region, "page.json") }
 
-fn Site.version_file(self, region: Region, version: Version) -> Path {
-  "{@folder_of(region)}/version-{version}.json"
+fn version_file(region: Region, version: Version) -> Text {
+  path_in(region, "version-{version}.json")
 }
 
-// With the slash, a missing folder is a failure, and isn't made as a file.
-fn Site.lock_of(self, region: Region) -> Path { "{@folder_of(region)}/" }
+fn waiting_folder(region: Region) -> Text { path_in(region, "waiting") }
 
-fn Site.waiting_folder(self, region: Region) -> Path { "{@folder_of(region)}/waiting" }
-
-fn Site.folder_of(self, region: Region) -> Path { folder_below(@tree(), region) }
-
-fn Site.tree(self) -> Path { "{@folder}/nation" }
-
-fn folder_below(tree: Path, region: Region) -> Path {
-  var folder = copy tree
-  for name in region.names { folder = "{folder}/regions/{name}" }
-  folder
+fn path_in(region: Region, name: Str) -> Text {
+  if region.names.is_empty() { name } else { "{folder_of(region)}/{name}" }
 }
+
+fn folder_of(region: Region) -> Text { region.names.map(name => "regions/{name}").join("/") }

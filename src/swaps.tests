@@ -181,7 +181,7 @@ test "whenever its link is switched, init changes just one folder" with scenario
     untouched = names_in("other")
     main_host().run_function(() => io.make_folders("first"))
     link_site_to("first")
-    operation = each(1..=300)
+    operation = each(1..=600)
     (started, swapped) = sim.pause_at_file_operation(
       operation,
       1m,
@@ -189,7 +189,7 @@ test "whenever its link is switched, init changes just one folder" with scenario
       _ => link_site_to("other"),
     )
 
-    if operation == 300 { expect swapped is none }  // So no operation was left out.
+    if operation == 600 { expect swapped is none }  // So no operation was left out.
     expect names_in("other") == untouched
     if started.exit_code == 0 {
       expect run_command("audit first").exit_code == 0
