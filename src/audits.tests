@@ -1,7 +1,7 @@
 import system
 import tasks
-import server/scenarios { CommandResult, read_file, remove_file, run_command, wait, write_file }
-import ./helpers { hold_lock, import_lines, with_election }
+import server/scenarios { CommandResult, remove_file, run_command, wait, write_file }
+import ./helpers { contents, hold_lock, import_lines, with_election }
 
 const provo = "site/nation/regions/Utah/regions/Provo"
 
@@ -12,8 +12,6 @@ fn with_corrected_report(scene: fn()) {
     scene()
   })
 }
-
-fn contents(file: Str) -> Text { read_file(file) else panic("{file} was published") }
 
 fn expect_fault(message: Str) {
   expect run_command("audit site") == CommandResult { exit_code: 3, stderr: "totals: {message}\n" }

@@ -1,16 +1,8 @@
 // Sites whose files aren't as this program left them.
 import server/scenarios { CommandResult, read_file, remove_file, run_command, write_file }
-import ./helpers { abandon, import_lines, nation_votes, remove_tree, utah_entry, with_election }
-
-fn folder_of(region: Str) -> Text {
-  if region == "" {
-    "site/nation"
-  } else {
-    "site/nation/regions/{region.replace("/", "/regions/")}"
-  }
+import ./helpers {
+  abandon, contents, folder_of, import_lines, nation_votes, remove_tree, utah_entry, with_election,
 }
-
-fn contents(file: Str) -> Text { read_file(file) else panic("{file} was published") }
 
 fn edit_file(file: Str, change: fn(Str) -> Text) { write_file(file, change(contents(file))) }
 

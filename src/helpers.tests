@@ -2,7 +2,7 @@
 import io
 import system
 import tasks
-import server/scenarios { CommandResult, main_host, run_command, write_file }
+import server/scenarios { CommandResult, main_host, read_file, run_command, write_file }
 import ./main
 
 const map = """
@@ -46,6 +46,21 @@ pub const correction = "Ohio,Dayton,South,2,final,10,150"
 // So would this, if it didn't have the revision that South has already.
 pub const rival = "Ohio,Dayton,South,1,final,10,150"
 
+// An election of North and West alone, where nobody has reported yet.
+pub fn with_two_places(scene: fn()) {
+  with_map(() => {
+    write_file("map.csv", map.replace("Ohio,Dayton,South,200\nOhio,Akron,East,50\n", ""))
+    expect run_command(init_command).exit_code == 0
+    scene()
+  })
+}
+
+// There the first of these gives Ada a secure lead, and the others give it to Bo.
+pub const west_reports: [Str] = [
+  "Utah,Provo,West,1,final,140,10", "Utah,Provo,West,2,final,10,140",
+  "Utah,Provo,West,3,final,10,139",
+]
+
 pub fn refusal(message: Str) -> CommandResult {
   CommandResult { exit_code: 1, stderr: "totals: {message}\n" }
 }
@@ -78,6 +93,16 @@ pub fn hold_lock(folder: Path, time: Duration = 1s) {
 pub fn remove_tree(folder: Str) {
   main_host().run_function(() => io.remove_tree(system.any_path(folder)))
 }
+
+pub fn folder_of(region: Str) -> Text {
+  if region == "" {
+    "site/nation"
+  } else {
+    "site/nation/regions/{region.replace("/", "/regions/")}"
+  }
+}
+
+pub fn contents(file: Str) -> Text { read_file(file) else panic("{file} was published") }
 
 // The contents of each file, by its path below the folder.
 pub fn files_in(folder: Path) -> Map<Text, Text> {
