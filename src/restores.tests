@@ -1,6 +1,11 @@
 // Sites with a page that was put back, as from a backup.
-import server/scenarios { CommandResult, run_command, write_file }
-import ./helpers { contents, files_in, folder_of, import_lines, west_reports, with_two_places }
+import io
+import sim
+import server/scenarios { CommandResult, kill, main_host, run_command, write_file }
+import ./helpers {
+  contents, expect_settled, files_in, folder_of, header, import_lines, nation_votes, west_reports,
+  with_two_places,
+}
 
 const north_report = "Ohio,Dayton,North,1,partial,50,40"
 
@@ -38,5 +43,144 @@ test "a state's page that was put back isn't shown" with scenarios {
   with_three_versions(() => {
     put_back("Utah", 1)
     expect run_command("show site Utah") == gone_back("Utah", 1)
+  })
+}
+
+table Level | path: Str         | title: Str {
+  nation    | ""                | "Nation"
+  state     | "Utah"            | "Utah"
+  town      | "Utah/Provo"      | "Utah/Provo"
+  place     | "Utah/Provo/West" | "Utah/Provo/West"
+}
+
+test "any page that was put back stops just the commands that need it, by name" with scenarios {
+  level = each(Level.all)
+  version = each(0, 1)
+  with_three_versions(() => {
+    put_back(level.path, version)
+    before = files_in("site")
+    damage = gone_back(level.title, version)
+    for command in ["show", "pending"] {
+      expect run_command("{command} site {level.path}") == damage
+      expect run_command("{command} site {level.path} --version 0") == damage
+    }
+
+    for command in ["audit site", "pending site", "show site --turnout 60"] {
+      expect run_command(command) == damage
+    }
+
+    expect import_lines([north_report, "Utah,Provo,West,4,final,1,1"]) == damage
+    expect files_in("site") == before
+    expect run_command("show site Ohio").exit_code == 0
+    expect import_lines([north_report]).exit_code == if level == :nation { 3 } else { 0 }
+  })
+}
+
+fn correct_west(revision: Int) -> CommandResult {
+  import_lines(["Utah,Provo,West,{revision},final,{revision},0"])
+}
+
+// Some pages are put back and perhaps built on, and then the ones that they replaced are restored.
+test "whatever is put back, a version that's kept never changes" with scenarios {
+  set_time_limit(10m)
+  levels = Level.all.filter(_ => each(false, true))
+  version = each(0..3)
+  import_count = each(0..3)
+  with_three_versions(() => {
+    files = levels.map(level => "{folder_of(level.path)}/page.json")
+    originals = files.map(file => contents(file))
+    for level in levels { put_back(level.path, version) }
+    for at in 0..import_count { expect_versions_kept(() => correct_west(4 + at)) }
+    for at, file in files { write_file(file, originals[at]) }
+    expect_versions_kept(() => run_command("recover site"))
+    for at in 0..2 { expect_versions_kept(() => correct_west(10 + at)) }
+  })
+}
+
+fn expect_versions_kept(command: fn() -> CommandResult) {
+  before = files_in("site")
+  _ = command()
+  after = files_in("site")
+  for name, page in before {
+    if name.contains("/version-") { expect after.get(name) == page }
+  }
+}
+
+test "a page isn't built on if another is kept under its number" with scenarios {
+  with_three_versions(() => {
+    third = contents("site/nation/page.json")
+    put_back("", 2)
+    for revision in [4, 5] { expect correct_west(revision).exit_code == 0 }
+    write_file("site/nation/page.json", third)
+    expect correct_west(6).exit_code == 3
+
+    complaint = "the page of Nation isn't the version 3 that's kept\n"
+    for command in ["audit site", "recover site"] {
+      result = run_command(command)
+      expect result.exit_code == 3 and result.stderr.contains(complaint)
+    }
+  })
+}
+
+test "a command that stalls while two versions go by doesn't take that for damage" with scenarios {
+  set_time_limit(10m)
+  run_as_written()
+  command = each(
+    "show site",
+    "show site Utah/Provo/West",
+    "pending site",
+    "audit site",
+    "recover site",
+    "import site north.csv",
+  )
+  with_two_places(() => {
+    write_file("north.csv", "{header}\n{north_report}\n")
+    operation = each(1..=250)
+    (stalled, others) = sim.pause_at_file_operation(
+      operation,
+      5s,
+      () => run_command(command),
+      _ => west_reports.map(line => import_lines([line]).exit_code),
+    )
+
+    if operation == 250 { expect others is none }  // So no operation was left out.
+    expect stalled.exit_code == 0 and stalled.stderr == ""
+    expect (others else []).all(exit_code => exit_code == 0)
+  })
+}
+
+// As an importer leaves it that's killed between its rename and its sync.
+fn unsync_nation_page() {
+  main_host().run_function(() => {
+    nation = io.Folder.open_to_edit("site/nation")
+    nation.save("next", nation.read("page.json"))
+    nation.save("page.json", nation.read("version-2.json"))
+    nation.rename("next", "page.json", durable: false)
+  })
+}
+
+// A power cut may keep a later change to a folder, and lose an earlier one that wasn't synced.
+test "a power cut over a killed importer's page isn't taken for damage" with scenarios {
+  set_time_limit(10m)
+  run_as_written()
+  luck = each(0..6)
+  with_three_versions(() => {
+    unsync_nation_page()
+    operation = each(1..=250)
+    (_, cut) = sim.pause_at_file_operation(
+      operation,
+      1m,
+      () => import_lines([north_report]),
+      _ => {
+        kill()
+        main_host().edit_disk(disk => disk.restart(luck))
+      },
+    )
+
+    if operation == 250 { expect cut is none }  // So no operation was left out.
+    expect run_command("audit site").exit_code == 0
+    expect import_lines([north_report, west_reports[2]]).exit_code == 0
+    expect nation_votes() == "60,179"
+    expect_settled()
   })
 }

@@ -199,6 +199,10 @@ pub fn Turn.publish(take self, next: Page) {
     io.Folder.save(@site.tree, latest_file(@page.region), json.encode(next), _, true) returned _
   }
 
+  // Only the latest page is ever replaced, so a version that's kept stays as it is.
+  claim before io.Folder.save(_, file, _, _, _) { file == latest_file(@page.region) }
+  claim never uses files except [files.read, io.Folder.save, io.Folder.save_new, io.Folder.sync, Site.mark_waiting]
+
   // The old page is put away first, so a version that has been named can always be read.
   claim before io.Folder.save(_, file, _, _, _) {
     file == version_file(@page.region, @page.version)
