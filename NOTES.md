@@ -21,6 +21,7 @@
     are at work.
 13. A page's expected votes never exceed its outstanding votes, and equal them at 100% turnout.
 14. An import never changes a site other than the one that its reports were checked against.
+15. A version that's kept is never overwritten with a different page.
 
 ## Other rules that a user would notice
 - A site holds one contest, and its map and candidates are fixed by `init`.
@@ -90,6 +91,10 @@
 - A damaged page fails just the imports that have to pass it. That includes a lost folder, and a page
   that's older than the version that the nation's page leads to, as after restoring part of a backup.
   Such a file is turned away whole, with exit code 3, and an abandoned one waits whole in the journal.
+- A region's latest page is damaged if the region keeps the version after it. Whatever reads that page exits
+  with 3 and names the region, even with `--version`. Importers at work, kills and power cuts never cause that.
+- It's also damaged if a different page is kept under its own number. Only `audit` and whoever is about to
+  replace that page look for this, so an import that meets it fails part way, and waits in the journal.
 - A dead importer's conflicts are reported by whoever finishes its change, and make `recover` exit with 4.
   After a death a conflict may be reported twice, or not at all if a higher revision has settled it.
 - A power cut can bring back an entry that was finished. `audit` counts it as unfinished until the next

@@ -148,6 +148,20 @@ content in `report`, and the others in `rivals`.
 **Upgrade every importer and reader of a site together.** A build from before disputes takes any page that
 has one for damage, and exits with 3.
 
+## Backups and damage
+
+A region's latest page is damaged if the region already keeps the version after it, as when an older
+`page.json` has been put back. Every command that needs that page exits with 3, and such an import changes
+nothing:
+
+```
+totals: the page of Nation has gone back to version 1, since version 2 is kept
+```
+
+**A page that went back just one version can't be told that way,** since the page that it replaced wasn't
+kept yet. Its number may then be used again for a different page. Below the nation, it's still found if
+the parent names the lost version.
+
 ## How it works
 
 - Each region is a folder, with its latest page in `page.json` and the earlier ones in `version-N.json`.
@@ -186,9 +200,10 @@ Each version of a disputed place has all of its contents so far, so 3,000 of one
 - A page takes every newer report, new content or newer row that fits its electorate and candidates, unless
   the rows claim over 10^15 disputes. What it has already makes no new version. It takes all of the rows that
   it's offered together, or refuses them all.
-- An importer asks for a region's lock, and gets it, before it reads the page that it will replace. It saves
-  that page as an old version before it saves the new one. Each row that a parent absorbs is the version
-  and total of a page that was read for that child, whose folder was then synced.
+- An importer asks for a region's lock, and gets it, before it reads the page that it will replace. Before
+  it saves the new one, it finds that page among the old versions, or syncs its folder and adds it there by a
+  call that replaces nothing. Publishing only ever saves over a region's latest page. Each row that a parent
+  absorbs is the version and total of a page that was read for that child, whose folder was then synced.
 - An import only succeeds once each of its reports has been offered to its place, and then that place to
   its town, the town to its state and the state to the nation, in that order and whoever took their marks.
   Whatever was new is published, and last the nation's folder is synced.
@@ -227,12 +242,11 @@ They begin at the cells that the CSV reader gives, and end before anything is pr
 
 They also don't cover a site that's changed by hand. Move or replace a site whole: nothing notices another
 election's files that are copied over it during an import, or its journal beside another election's pages.
-If an older page of the nation is put back, later corrections are left out of it, and its later versions are
-overwritten.
 
-**Checked at run time:** a page is checked to add up whenever it's read. `show --depth`, `show --turnout`,
-`pending` and `audit` check each row and the candidates against the child's version on disk, and an importer
-does so on the way down to each of its places. The page that they start from isn't checked against its parent.
+**Checked at run time:** a page is checked to add up whenever it's read, and a latest page not to be behind
+a version that's kept. `show --depth`, `show --turnout`, `pending` and `audit` check each row and the
+candidates against the child's version on disk, and an importer does so on the way down to each of its
+places. The page that they start from isn't checked against its parent.
 
 **Only tested:**
 - That the locks keep importers apart, that the journal outlasts a kill or a power cut, and that named
@@ -247,6 +261,7 @@ does so on the way down to each of its places. The page that they start from isn
 - That an importer checks the pages above its places before it changes anything, that damage elsewhere
   doesn't stop it, and that it absorbs the children that others have marked.
 - That a command changes no other site, wherever in its work its own is moved, replaced or started over.
+- That a page that was put back is found, and that other importers, kills and power cuts don't pass for one.
 - That a copy without its empty folders works just as the site does. src/copies.tests runs the same
   commands on both.
 - Reading CSV, that every line's report is kept and goes to that line's place, the rules for names, the

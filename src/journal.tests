@@ -141,7 +141,7 @@ test "wherever its importer or its recovery is killed, a conflict is reported" w
   with_election(() => {
     import_other_utah_report()
     if kills_recovery { leave_unsynced_entry() }
-    operation = each(1..=250)
+    operation = each(1..=300)
     (victim, killed) = sim.pause_at_file_operation(
       operation,
       1s,
@@ -149,7 +149,7 @@ test "wherever its importer or its recovery is killed, a conflict is reported" w
       _ => kill(),
     )
 
-    if operation == 250 { expect killed is none }  // So no operation was left out.
+    if operation == 300 { expect killed is none }  // So no operation was left out.
     errors = victim.stderr + run_command("recover site").stderr
 
     // The other report shows whether the change had got as far as the journal.
@@ -340,10 +340,10 @@ test "wherever an importer died, the next election in its folder gets no votes" 
   set_time_limit(10m)
   run_as_written()
   with_election(() => {
-    operation = each(1..=250)
+    operation = each(1..=300)
     (_, killed) =
       sim.pause_at_file_operation(operation, 1s, () => import_lines(two_reports), _ => kill())
-    if operation == 250 { expect killed is none }  // So no operation was left out.
+    if operation == 300 { expect killed is none }  // So no operation was left out.
 
     remove_tree("site/nation")
     started = run_command(second_init)

@@ -50,6 +50,7 @@ claim never uses files except [
   io.Folder.make_folders,
   io.Folder.open_to_write,
   io.Folder.save,
+  io.Folder.save_new,
   io.Folder.rename,
   io.Folder.remove,
   io.Folder.remove_tree,

@@ -163,7 +163,7 @@ fn unsync_nation_page() {
 test "a power cut over a killed importer's page isn't taken for damage" with scenarios {
   set_time_limit(10m)
   run_as_written()
-  luck = each(0..6)
+  luck = each(0..16)
   with_three_versions(() => {
     unsync_nation_page()
     operation = each(1..=250)

@@ -85,8 +85,35 @@ pub fn Site.find(self, region: Region) -> Page? {
   @latest(region)
 }
 
-// This needs no lock, since a page is replaced whole.
-pub fn Site.latest(self, region: Region) -> Page { @read_page(latest_file(region), region) }
+// This needs no lock, since a page is replaced whole. A version is only kept once it has been the
+// latest, so a page that's behind one has been put back.
+pub fn Site.latest(self, region: Region) -> Page {
+  page = @read_page(latest_file(region), region)
+  if not page.has_next_version() { return page }
+  next = page.version + 1
+
+  // Importers may have moved on since the first read, so only a second one can tell.
+  if @tree.exists(version_file(region, next))
+      and @read_page(latest_file(region), region).version < next {
+    fail Damaged {
+      message: "the page of {region.title()} has gone back to version {page.version}, "
+        + "since version {next} is kept",
+    }
+  }
+
+  page
+}
+
+// Whether a latest page is among the old versions already, as after a publisher's death. Fails if
+// another page is kept under its number.
+pub fn Site.is_kept(self, latest: Page) -> Bool {
+  file = version_file(latest.region, latest.version)
+  if not @tree.exists(file) { return false }
+  if @read_page(file, latest.region) == latest { return true }
+  fail Damaged {
+    message: "the page of {latest.region.title()} isn't the version {latest.version} that's kept",
+  }
+}
 
 // Returns that version of the region whose latest page is `latest`, or none if it's still to come.
 pub fn Site.version_of(self, latest: Page, version: Version) -> Page? {
@@ -201,12 +228,18 @@ pub fn Turn.publish(take self, next: Page) {
 
   // Only the latest page is ever replaced, so a version that's kept stays as it is.
   claim before io.Folder.save(_, file, _, _, _) { file == latest_file(@page.region) }
-  claim never uses files except [files.read, io.Folder.save, io.Folder.save_new, io.Folder.sync, Site.mark_waiting]
+  claim never uses files except [
+    files.read,
+    io.Folder.save,
+    io.Folder.save_new,
+    io.Folder.sync,
+    Site.mark_waiting,
+  ]
 
   // The old page is put away first, so a version that has been named can always be read.
-  claim before io.Folder.save(_, file, _, _, _) {
-    file == version_file(@page.region, @page.version)
-      or io.Folder.save(
+  claim before io.Folder.save(_, _, _, _, _) {
+    any Site.is_kept(_, kept) returned true { identical(kept, @page) }
+      or io.Folder.save_new(
         @site.tree,
         version_file(@page.region, @page.version),
         json.encode(@page),
@@ -215,7 +248,17 @@ pub fn Turn.publish(take self, next: Page) {
       ) returned _
   }
 
-  @site.tree.save(version_file(@page.region, @page.version), json.encode(@page))
+  // Its own publisher may have been killed before syncing it. If a power cut then took it back and
+  // left its copy, the page before it would seem to have been put back.
+  claim before io.Folder.save_new(_, _, _, _, _) {
+    io.Folder.sync(@site.tree, folder_of(@page.region)) returned _
+  }
+
+  @site.tree.sync(folder_of(@page.region))
+  if not @site.is_kept(@page) {
+    @site.tree.save_new(version_file(@page.region, @page.version), json.encode(@page))
+  }
+
   @site.tree.save(latest_file(@page.region), json.encode(next))
   @site.mark_waiting(@page.region)
 }
