@@ -65,7 +65,7 @@ test "any page that was put back stops just the commands that need it, by name" 
       expect run_command("{command} site {level.path} --version 0") == damage
     }
 
-    for command in ["audit site", "pending site", "show site --turnout 60"] {
+    for command in ["audit site", "recover site", "pending site", "show site --turnout 60"] {
       expect run_command(command) == damage
     }
 
@@ -73,6 +73,18 @@ test "any page that was put back stops just the commands that need it, by name" 
     expect files_in("site") == before
     expect run_command("show site Ohio").exit_code == 0
     expect import_lines([north_report]).exit_code == if level == :nation { 3 } else { 0 }
+  })
+}
+
+// These are the steps that README.md gives.
+test "a nation's page that was put back is mended by its last kept version and recover"
+    with scenarios {
+  with_three_versions(() => {
+    sound = files_in("site")
+    put_back("", each(0, 1))
+    put_back("", 2)
+    expect run_command("recover site") == CommandResult {}
+    expect files_in("site") == sound
   })
 }
 

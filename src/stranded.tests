@@ -1,7 +1,11 @@
 // Versions that are still climbing, with no journal entry that could carry them.
-import server/scenarios { CommandResult, remove_file, run_command, write_file }
+import sim
+import server/scenarios {
+  CommandResult, kill, main_host, power_loss, remove_file, run_command, write_file,
+}
 import ./helpers {
-  abandon, expect_settled, files_in, folder_of, import_lines, west_reports, with_two_places,
+  abandon, contents, correction, expect_settled, files_in, folder_of, header, import_lines,
+  nation_votes, remove_tree, rival, west_reports, with_full_count, with_two_places,
 }
 
 // Gives the region the files of its own that it has in `backup`, and leaves its children alone.
@@ -53,5 +57,179 @@ test "recover carries a correction whose entry is damaged" with scenarios {
     expect recovered.exit_code == 3 and recovered.stdout == ""
     expect recovered.stderr.starts_with("totals: can't finish the change in journal/0: ")
     expect run_command("show site").stdout == corrected
+  })
+}
+
+const places: [Str] = ["Ohio/Dayton/North", "Ohio/Dayton/South", "Utah/Provo/West"]
+const parents: [Str] = ["Ohio/Dayton", "Utah/Provo", "Ohio", "Utah", ""]
+
+fn latest_places() -> List<Text> {
+  places.map(place => run_command("show site {place} --json").stdout)
+}
+
+// Recover leaves the places as they are and the nation with all of them, and then has no more to
+// do.
+fn expect_recovery() {
+  latest = latest_places()
+  expect run_command("recover site") == CommandResult {}
+  power_loss()
+  expect latest_places() == latest
+  named = run_command("show site --depth 3 --json").stdout
+  for page in latest { expect named.contains(page) }
+  expect_settled()
+
+  files = files_in("site")
+  expect run_command("recover site") == CommandResult {}
+  expect files_in("site") == files
+}
+
+const west_correction = "Utah,Provo,West,2,final,30,91"
+
+test "wherever an importer died, recover needs no journal to bring every place up" with scenarios {
+  set_time_limit(10m)
+  run_as_written()
+  south = each(correction, rival)
+  with_full_count(() => {
+    operation = each(1..=300)
+    (_, killed) = sim.pause_at_file_operation(
+      operation,
+      1s,
+      () => import_lines([south, west_correction]),
+      _ => kill(),
+    )
+    if operation == 300 { expect killed is none }  // So no operation was left out.
+    remove_tree("site/journal")
+    expect_recovery()
+  })
+}
+
+test "whenever each level of a backup was copied, recover brings every place up" with scenarios {
+  set_time_limit(10m)
+  nation_time = each(0..=3)
+  state_time = each(nation_time..=3)
+  town_time = each(state_time..=3)
+  with_full_count(() => {
+    var backups: List<Map<Text, Text>> = [files_in("site")]
+    for line in [rival, west_correction, "Ohio,Dayton,North,2,withdrawn,,"] {
+      _ = import_lines([line])
+      backups.push(files_in("site"))
+    }
+
+    for at, time in [town_time, town_time, state_time, state_time, nation_time] {
+      restore(parents[at], backups[time])
+    }
+
+    expect_recovery()
+
+    // However many versions it had missed, the nation takes them in one.
+    version = 1 + min(nation_time + 1, 3)
+    expect run_command("show site").stdout.starts_with("Nation, version {version}\n")
+  })
+}
+
+// South and West each have a correction that their town hasn't heard of.
+fn with_stranded_places(scene: fn()) {
+  with_full_count(() => {
+    backup = files_in("site")
+    expect import_lines([correction, west_correction]).exit_code == 0
+    for parent in parents { restore(parent, backup) }
+    scene()
+  })
+}
+
+type Damage = garbled | lost | put_back | other_candidates
+
+fn Damage.inflict(self, region: Str) {
+  file = "{folder_of(region)}/page.json"
+  page = contents(file)
+  match self {
+    :garbled => write_file(file, "\{")
+    :lost => remove_file(file)
+    :put_back => {
+      write_file("{folder_of(region)}/version-1.json", page)
+      write_file(file, contents("{folder_of(region)}/version-0.json"))
+    }
+    :other_candidates => write_file(file, page.replace(`["Ada","Bo"]`, `["Bo","Ada"]`))
+  }
+}
+
+test "a stranded change climbs just when it needn't pass a damaged page" with scenarios {
+  set_time_limit(10m)
+  run_as_written()
+  damage = each(Damage.all)
+  (region, votes) = each(
+    ("Ohio/Dayton/North", "90,281"),
+    ("Ohio/Dayton/South", "230,141"),
+    ("Ohio/Dayton", "230,141"),
+    ("Ohio", "230,141"),
+    ("Utah/Provo/West", "90,280"),
+    ("Utah", "90,280"),
+  )
+  with_stranded_places(() => {
+    damage.inflict(region)
+    recovered = run_command("recover site")
+    expect recovered.exit_code == 3 and recovered.stdout == ""
+    expect recovered.stderr.lines().size == 1
+    expect recovered.stderr.contains(if damage == :lost { folder_of(region) } else { region })
+    expect nation_votes() == votes
+  })
+}
+
+test "a journal that can't be read doesn't keep a stranded change from climbing" with scenarios {
+  with_stranded_places(() => {
+    main_host().edit_disk(disk => { disk.denied = ["site/journal"] })
+    expect run_command("recover site").exit_code == 3
+    expect nation_votes() == "90,281"
+  })
+}
+
+test "wherever recover dies, the next one finishes the climb" with scenarios {
+  set_time_limit(10m)
+  run_as_written()
+  cuts_power = each(false, true)
+  with_stranded_places(() => {
+    operation = each(1..=300)
+    (_, died) = sim.pause_at_file_operation(
+      operation,
+      1s,
+      () => run_command("recover site"),
+      _ => if cuts_power { power_loss() } else { kill() },
+    )
+
+    if operation == 300 { expect died is none }  // So no operation was left out.
+    expect_recovery()
+    expect run_command("show site").stdout.starts_with("Nation, version 2\n")
+  })
+}
+
+test "whatever fails, recover only succeeds if every stranded change has climbed" with scenarios {
+  set_time_limit(10m)
+  with_stranded_places(() => {
+    recovered = simulate(() => run_command("recover site"))
+    power_loss()
+    if recovered.exit_code == 0 { expect nation_votes() == "90,281" }
+    expect_recovery()
+  })
+}
+
+test "however recover overlaps with an importer or another recover, all arrives" with scenarios {
+  set_time_limit(10m)
+  run_as_written()
+  pause = each(20ms, 1s)
+  (other, votes) = each(("recover site", "90,281"), ("import site north.csv", "91,281"))
+  with_stranded_places(() => {
+    write_file("north.csv", "{header}\nOhio,Dayton,North,2,final,51,40\n")
+    operation = each(1..=300)
+    (recovered, second) = sim.pause_at_file_operation(
+      operation,
+      pause,
+      () => run_command("recover site"),
+      _ => run_command(other),
+    )
+
+    if operation == 300 { expect second is none }  // So no operation was left out.
+    expect recovered == CommandResult {} and (second else run_command(other)).exit_code == 0
+    expect nation_votes() == votes
+    expect_settled()
   })
 }
