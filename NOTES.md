@@ -22,6 +22,7 @@
 13. A page's expected votes never exceed its outstanding votes, and equal them at 100% turnout.
 14. An import never changes a site other than the one that its reports were checked against.
 15. A version that's kept is never overwritten with a different page.
+16. When `recover` succeeds and no importer is at work, the nation's page has every place's latest version.
 
 ## Other rules that a user would notice
 - A site holds one contest, and its map and candidates are fixed by `init`.
@@ -95,6 +96,11 @@
   with 3 and names the region, even with `--version`. Importers at work, kills and power cuts never cause that.
 - It's also damaged if a different page is kept under its own number. Only `audit` and whoever is about to
   replace that page look for this, so an import that meets it fails part way, and waits in the journal.
+- After the journal, and after waiting for its live importers, `recover` carries every version that's still
+  climbing, in one new version for each region that has news. It prints nothing about those, and a dispute
+  among them isn't a conflict. An import doesn't look for them, so a `recover` that dies has to be run again.
+- `recover` checks each region's latest page and the version that its parent names. It reports each damaged
+  one, leaves everything below it alone, carries the rest and exits with 3.
 - A dead importer's conflicts are reported by whoever finishes its change, and make `recover` exit with 4.
   After a death a conflict may be reported twice, or not at all if a higher revision has settled it.
 - A power cut can bring back an entry that was finished. `audit` counts it as unfinished until the next

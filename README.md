@@ -43,7 +43,7 @@ Ada leads by 190, with 190 outstanding. The lead could still change.
 | `totals show site --version 0 --json` | Prints an earlier version, as a line of JSON for each page |
 | `totals show site --turnout 60` | Prints the votes that are still expected if 60% of the electorate votes |
 | `totals pending site Ohio` | Lists the places that aren't final or are disputed. It takes `--version` too |
-| `totals recover site` | Finishes the changes of importers that died, and waits for those still at work |
+| `totals recover site` | Finishes dead importers' changes, waits for live ones, and carries up whatever is still climbing |
 | `totals audit site` | Checks every version of every page against the versions that it names |
 
 A report has all of its place's votes so far, and is `partial`, `final` or `withdrawn`. The highest
@@ -150,6 +150,14 @@ has one for damage, and exits with 3.
 
 ## Backups and damage
 
+**Stop the importers before you copy a site, and run `recover` and then `audit` on one that you restore.**
+A copy that's made during an import has its pages from different moments.
+
+`recover` reads the whole site, and carries every version that a parent hasn't taken yet up to the nation,
+with or without a journal entry. A damaged page or entry gives exit code 3, but the changes that needn't pass
+a damaged page still climb. If you delete a damaged entry, send its reports again, since some may not have
+reached their places.
+
 A region's latest page is damaged if the region already keeps the version after it, as when an older
 `page.json` has been put back. Every command that needs that page exits with 3, and such an import changes
 nothing:
@@ -158,9 +166,18 @@ nothing:
 totals: the page of Nation has gone back to version 1, since version 2 is kept
 ```
 
+To mend the nation's page, stop the importers and copy its highest `version-N.json` over it. `recover` then
+brings it up to date from the states:
+
+```sh
+cp "$(ls -v site/nation/version-*.json | tail -1)" site/nation/page.json
+totals recover site
+totals audit site
+```
+
 **A page that went back just one version can't be told that way,** since the page that it replaced wasn't
-kept yet. Its number may then be used again for a different page. Below the nation, it's still found if
-the parent names the lost version.
+kept yet. Its number may then be used again for a different page, as it is by that mend. Below the nation,
+it's still found if the parent names the lost version.
 
 ## How it works
 
@@ -209,8 +226,9 @@ Each version of a disputed place has all of its contents so far, so 3,000 of one
   Whatever was new is published, and last the nation's folder is synced.
 - An importer asks for a durable save of all its reports, in a slot where it found no entry after it got
   the lock. Whoever adopts an entry gets the lock first, and takes all the changes that it decodes.
-- Pages are only published while a journal entry is being carried. An entry is only removed after its
-  climb has returned and its reports have been checked for conflicts.
+- Pages are only published while a journal entry is being carried, or `recover` is carrying what's still
+  climbing. That offers no report to any place, and an import never does it. An entry is only removed after
+  its climb has returned and its reports have been checked for conflicts.
 - An import that gets to its end works out an exit code of 4 just when one of its own reports has its place's
   revision, but differs from the first content that came for it. So sending that first content again gives
   0, though the place is still disputed.
@@ -245,8 +263,8 @@ election's files that are copied over it during an import, or its journal beside
 
 **Checked at run time:** a page is checked to add up whenever it's read, and a latest page not to be behind
 a version that's kept. `show --depth`, `show --turnout`, `pending` and `audit` check each row and the
-candidates against the child's version on disk, and an importer does so on the way down to each of its
-places. The page that they start from isn't checked against its parent.
+candidates against the child's version on disk, as `recover` does, and an importer does so on the way down
+to each of its places. The page that they start from isn't checked against its parent.
 
 **Only tested:**
 - That the locks keep importers apart, that the journal outlasts a kill or a power cut, and that named
@@ -262,6 +280,7 @@ places. The page that they start from isn't checked against its parent.
   doesn't stop it, and that it absorbs the children that others have marked.
 - That a command changes no other site, wherever in its work its own is moved, replaced or started over.
 - That a page that was put back is found, and that other importers, kills and power cuts don't pass for one.
+- That `recover` brings every place's latest version to the nation, and all that it can past damage.
 - That a copy without its empty folders works just as the site does. src/copies.tests runs the same
   commands on both.
 - Reading CSV, that every line's report is kept and goes to that line's place, the rules for names, the

@@ -2,6 +2,7 @@
 //
 // An importer holds one region's lock at a time, so importers can't deadlock. Every step is safe to
 // repeat, since a page only ever takes what's newer than it has.
+import io
 import ./changes { Change }
 import ./failures { Damaged }
 import ./pages { Page, Row, contents_of }
@@ -98,6 +99,52 @@ fn by_parent(regions: [Region]) -> Map<Region, Set<Name>> {
   }
 
   families
+}
+
+// Carries every version that's still climbing, whoever made it. This reads the whole site. A region
+// that fails is passed to `on_fault`, and only holds up what has to pass it.
+pub fn catch_up(site: Site, on_fault: fn(Str)) {
+  // It only moves what the polling places have already.
+  claim never uses deliver
+
+  _ = catch_up_below(site, site.latest(nation()), on_fault)
+
+  // Even if nothing was climbing, whoever published last may have been killed before its sync.
+  site.make_durable(nation())
+}
+
+// Returns whether anything was climbing below this page, which may have a newer version by then.
+fn catch_up_below(site: Site, page: Page, on_fault: fn(Str)) -> Bool {
+  var climbing = Set<Name>()
+  for name, row in page.rows {
+    {
+      child = latest_child(site, page, name, row)
+      if catch_up_below(site, child, on_fault) or child.version > row.version { climbing.add(name) }
+    } catch failure {
+      match failure {
+        Damaged(e) => on_fault(e.message)
+        io.Error(e) => on_fault(e.unquoted())
+      }
+    }
+  }
+
+  if climbing.is_empty() { return false }
+  absorb(site, page.region, climbing)
+  true
+}
+
+// Like an import, recovery mustn't build on a page that has gone back behind its parent's row.
+fn latest_child(site: Site, parent: Page, name: Name, row: Row) -> Page {
+  require not parent.region.is_place()
+
+  region = parent.region.child(name)
+  _ = site.named_page(region, row, parent.candidates)
+  child = site.latest(region)
+  if child.candidates != parent.candidates or not parent.can_take(name, child.row()) {
+    fail Damaged { message: "the page of {region.title()} doesn't fit its parent's" }
+  }
+
+  child
 }
 
 fn deliver(site: Site, place: Region, report: Report) -> Outcome {

@@ -7,6 +7,7 @@ import system
 import ./audits
 import ./backlogs
 import ./changes { Change }
+import ./climbs
 import ./failures { Damaged, Refused }
 import ./forecasts { Forecast, Turnout }
 import ./journal
@@ -18,7 +19,8 @@ import ./reports { Outcome }
 import ./sites { Site }
 import ./views
 
-// Only these functions change files, and a page is only published for a change in the journal.
+// Only these functions change files, and a page is only published for a change in the journal, or
+// one that's climbing already.
 claim never uses files except [
   files.read,
   sites.create,
@@ -32,7 +34,7 @@ claim never uses files except [
   journal.Entry.discard,
 ]
 
-claim never uses sites.Turn.publish except [journal.Entry.carry]
+claim never uses sites.Turn.publish except [journal.Entry.carry, climbs.catch_up]
 
 // A path may come to lead to another site, so a site's files are only reached through a folder that
 // is held open. See `run` too.
@@ -67,14 +69,14 @@ claim before journal.Entry.discard(entry) inside import_reports, finish_slot {
 }
 
 // A region is only locked to carry a change, and nothing sleeps except to wait for a lock.
-claim never uses Site.take_turn except [journal.Entry.carry]
+claim never uses Site.take_turn except [journal.Entry.carry, climbs.catch_up]
 claim never uses Timer.sleep except [io.Folder.lock]
 
 // Carries polling results up a tree of regional pages whose parts always add up.
 type Command =
   | init(site: cli.File, map: cli.FileOrDash, Init)  // start an election from a CSV of places
   | import_reports(site: cli.File, reports: cli.FileOrDash)  // carry a CSV of reports to the top
-  | recover(site: cli.File)  // finish the changes of importers that died
+  | recover(site: cli.File)  // finish dead importers' changes, and any other that's climbing
   | show(site: cli.File, region: Text?, Show)  // print the nation's table, or STATE/TOWN/PLACE's
   | pending(site: cli.File, region: Text?, Pending)  // list the places that aren't final yet
   | audit(site: cli.File)  // check every version of every page
@@ -165,6 +167,9 @@ fn candidate_names(words: [Text]) -> List<Name> {
 }
 
 fn import_reports(site: Site, reports: cli.FileOrDash) -> u8 {
+  // That would read the whole site.
+  claim never uses climbs.catch_up
+
   // A file that's refused changes nothing.
   claim before journal.adopt(_, _, _) { changes.read returned _ }
   claim before journal.record(_, recorded) { changes.read returned recorded }
@@ -201,9 +206,15 @@ fn import_reports(site: Site, reports: cli.FileOrDash) -> u8 {
   exit_code
 }
 
-// The first pass doesn't wait, so that a dead importer's change isn't held up behind a slow one's.
 fn recover(site: Site) -> u8 {
-  exit_code = finish_abandoned(site, waits: [0s, forever])
+  // The first pass doesn't wait, so that a dead importer's change isn't held up behind a slow
+  // one's.
+  var exit_code = finish_abandoned(site, waits: [0s, forever]) catch e {
+    report(exit_broken, e.unquoted())
+  }
+
+  // This comes last, so that a change in the journal still climbs whole, in one version a region.
+  climbs.catch_up(site, fault => { exit_code = report(exit_broken, fault) })
   site.check_in_place()  // Otherwise it may have looked in another election's journal.
   exit_code
 }
