@@ -1,4 +1,6 @@
 // Importers that die.
+import file_details
+import io
 import sim
 import tasks
 import server/scenarios {
@@ -57,6 +59,26 @@ test "an entry that can't be opened is kept and reported, and holds nobody up" w
 
     set_denied([])
     expect run_command("recover site").stderr.starts_with("totals: finished an abandoned change")
+    expect_settled()
+  })
+}
+
+type Mode = Int where 0 <= it <= 0o777
+
+// With fewer rights for its owner, a slot stands in for another user's.
+fn make_slot(slot: Str, mode: Mode) {
+  main_host().run_function(() => {
+    io.make_folders("site/journal/{slot}")
+    file_details.chmod("site/journal/{slot}", mode)
+  })
+}
+
+test "an importer passes over an empty slot that's read-only" with scenarios {
+  with_election(() => {
+    make_slot("0", 0o555)
+    expect import_lines(two_reports)
+      == CommandResult { stdout: "2 applied, 0 repeated, 0 outdated, 0 conflicting\n" }
+    expect summaries() == after_two_reports
     expect_settled()
   })
 }

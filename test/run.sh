@@ -59,6 +59,18 @@ for region in '' Ohio Ohio/Dayton Ohio/Dayton/North; do
 done
 expect_exit 0 with_locks "$PROGRAM" audit site
 
+# A read-only slot stands in for another user's. Root has to give up its right to ignore modes.
+as_user() {
+  if [ "$(id -u)" = 0 ]; then setpriv --bounding-set -dac_override,-dac_read_search "$@"; else "$@"; fi
+}
+
+chmod 555 site/journal/0
+sed 's/,1,final/,2,final/' conflict.csv > correction.csv
+expect_exit 0 as_user "$PROGRAM" import site correction.csv
+expect_text out '1 applied'
+test -d site/journal/1
+chmod 755 site/journal/0
+
 # One town with 5,000 places, all in one import.
 { echo state,town,place,electorate; seq -f 'A,B,%g,10' 5000; } > wide.csv
 { echo state,town,place,revision,status,Ada,Bo; seq -f 'A,B,%g,1,final,5,4' 5000; } > votes.csv
