@@ -83,6 +83,53 @@ test "an importer passes over an empty slot that's read-only" with scenarios {
   })
 }
 
+test "an import succeeds whatever the modes of the slots that are there" with scenarios {
+  set_time_limit(10m)
+  with_election(() => {
+    for slot in ["0", "1"] { make_slot(slot, 0o100 * each(0..8)) }
+    expect import_lines(two_reports).exit_code == 0
+    expect summaries() == after_two_reports
+  })
+}
+
+test "an import succeeds whenever another user makes the slot that it would take" with scenarios {
+  set_time_limit(10m)
+  run_as_written()
+  mode: Mode = each(0, 0o555)
+  with_election(() => {
+    operation = each(1..=100)
+    (imported, was_first) = sim.pause_at_file_operation(
+      operation,
+      1s,
+      () => import_lines(two_reports),
+      _ => {
+        is_new = not main_host().run_function(() => io.exists("site/journal/0"))
+        if is_new { make_slot("0", mode) }
+        is_new
+      },
+    )
+
+    if operation == 100 { expect was_first == false }  // So no operation was left out.
+    expect imported.exit_code == 0 and summaries() == after_two_reports
+  })
+}
+
+test "an importer that can't make a slot of its own gives up, and changes no page" with scenarios {
+  with_election(() => {
+    untouched = summaries()
+    make_slot("0", 0o555)
+    if each(true, false) {
+      main_host().run_function(() => file_details.chmod("site/journal", 0o555))
+    } else {
+      main_host().edit_disk(disk => { disk.default_umask = 0o222 })
+    }
+
+    imported = import_lines(two_reports)
+    expect imported.exit_code == 3 and imported.stderr.ends_with("access is denied\n")
+    expect summaries() == untouched
+  })
+}
+
 test "a journal that can't be read isn't taken for an empty one" with scenarios {
   with_election(() => {
     abandon("0", utah_entry)
