@@ -89,6 +89,8 @@
 - An import finishes abandoned changes before its own. If it can't, even because their slot is closed to its
   user, it says so and goes on, and its exit code is only about its own reports. It passes over a slot
   that anyone has locked at that moment, so only `recover` is sure to try them all.
+- An import passes over any slot that it may not write, and makes a new one if need be. If it can't write
+  two new ones either, it exits with 3, and its reports have to be sent again.
 - A damaged page fails just the imports that have to pass it. That includes a lost folder, and a page
   that's older than the version that the nation's page leads to, as after restoring part of a backup.
   Such a file is turned away whole, with exit code 3, and an abandoned one waits whole in the journal.

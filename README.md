@@ -179,6 +179,20 @@ totals audit site
 kept yet. Its number may then be used again for a different page, as it is by that mend. Below the nation,
 it's still found if the parent names the lost version.
 
+## Sharing a site among users
+
+Everyone who imports or recovers has to be able to read and write every folder and file of the site,
+including those that the others make later. So give them one group, and have each run with `umask 002`:
+
+```sh
+chgrp -R desk site && chmod -R g+rwX site
+find site -type d -exec chmod g+s {} +
+```
+
+Readers only have to read the files and list the folders. An importer passes over a journal slot that it may
+not write, but it can't clear away a dead importer's change from one. A page or a mark in `waiting/` that it
+may not write fails the import with exit code 3, and `recover` finishes that once the modes are mended.
+
 ## How it works
 
 - Each region is a folder, with its latest page in `page.json` and the earlier ones in `version-N.json`.
@@ -281,6 +295,7 @@ to each of its places. The page that they start from isn't checked against its p
 - That a command changes no other site, wherever in its work its own is moved, replaced or started over.
 - That a page that was put back is found, and that other importers, kills and power cuts don't pass for one.
 - That `recover` brings every place's latest version to the nation, and all that it can past damage.
+- That an importer passes over slots that it may not write. File modes stand in for a second user.
 - That a copy without its empty folders works just as the site does. src/copies.tests runs the same
   commands on both.
 - Reading CSV, that every line's report is kept and goes to that line's place, the rules for names, the

@@ -50,20 +50,24 @@ pub fn record(site: Site, changes: [Change]) -> Entry {
   site.top.make_folders(journal_folder)
 
   earlier_slots = slots(site.top)
-  var number = 0
+  var number = 0, was_new_slot_denied = false
   loop {
     name = "{number}"
     number += 1
 
-    // Another user's slot may be closed to this one. If a new one is too, so would the next be.
-    free = lock_if_free(site, name) catch e {
-      if e.reason is :denied and earlier_slots.has(name) { continue }
-      fail e
+    // Another user's slot may be closed to this one, or read-only. So may a new one, if they have
+    // just made it. But if a second new one is too, the trouble is this user's own.
+    saved = save_if_free(site, name, changes) catch e {
+      if e.reason is not :denied { fail e }
+      if not earlier_slots.has(name) {
+        if was_new_slot_denied { fail e }
+        was_new_slot_denied = true
+      }
+
+      continue
     }
 
-    slot = take free else continue
-    site.top.sync(journal_folder)
-    slot.folder.save(entry_file, json.encode(Saved { changes }))
+    slot = take saved else continue
 
     // From now on `init` refuses the folder, but it may have started a new election just before.
     site.check_in_place() catch Damaged(e) {
@@ -73,6 +77,13 @@ pub fn record(site: Site, changes: [Change]) -> Entry {
 
     return Entry { changes, site, slot }
   }
+}
+
+fn save_if_free(site: Site, name: Str, changes: [Change]) -> LockedSlot? {
+  slot = try lock_if_free(site, name)
+  site.top.sync(journal_folder)
+  slot.folder.save(entry_file, json.encode(Saved { changes }))
+  slot
 }
 
 // Returns none if the slot is in use, or holds changes that were abandoned.
