@@ -83,6 +83,26 @@ test "show prints any region's table" with scenarios {
   })
 }
 
+test "a table shows each direction mark in a name, and JSON keeps it" with scenarios {
+  with_map(() => {
+    map = "state,town,place,electorate\nS,T,North,100\nS,T,North\u{200e},100\nS,T,So\u{61c}uth,50\n"
+    expect run_command("init site - -c Ada\u{200f} -c Bo", input: map).exit_code == 0
+    expect run_command("show site S/T").stdout == """
+      S/T, version 0
+              Version  Ada\u{fffd}  Bo  Outstanding  Electorate
+      North         0     0   0          100         100
+      North\u{fffd}        0     0   0          100         100
+      So\u{fffd}uth        0     0   0           50          50
+      Total               0   0          250         250
+      Nobody leads, with 250 outstanding.
+
+      """
+    expect run_command("show site S/T --turnout 60").stdout.count("\u{fffd}") == 3
+    expect run_command("show site S/T --json").stdout
+      .contains(each("North\u{200e}", "So\u{61c}uth", "Ada\u{200f}"))
+  })
+}
+
 test "show refuses what isn't there" with scenarios {
   path = each("Iowa", "Ohio/Provo", "..", "Ohio/Akron/East/Annex")
   with_election(() => {

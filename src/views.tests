@@ -30,7 +30,7 @@ test "a tie has no lead" {
 }
 
 test "a name can't reverse the numbers beside it, or control the terminal" {
-  name: Name = "a{each("\u{202e}", "\u{2028}", "\u{9b}")}b"
+  name: Name = "a{each("\u{202e}", "\u{2028}", "\u{9b}", "\u{200e}", "\u{200f}", "\u{61c}")}b"
   town = Region { names: ["Ohio", name] }
   place = Page.for_place(town.child(name), [name], 120)
       .with_report(Report { revision: 1, status: :final, votes: [91] })
