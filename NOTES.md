@@ -32,7 +32,7 @@
   has to be allowed to list the site's folder and `nation/`.
 - A name is 1 to 255 bytes, with no slash, control character, leading dot or outer space. Names are
   compared byte for byte. A candidate can't share a name with another column of the reports. A table
-  shows a direction mark or a line separator in a name as U+FFFD, and JSON keeps it.
+  shows a direction mark or a line separator in a name as U+FFFD, one column wide, and JSON keeps it.
 - `init` refuses a folder whose journal has an unfinished import, even if `nation/` has been removed.
 - The nation has at most 10^15 voters, so that any JSON reader takes the counts exactly.
 - A CSV has just the expected columns, in any order, and ends with a newline, so that one that was cut off

@@ -53,11 +53,11 @@ fn table_with(page: Page, remaining: Remaining) -> Text {
   require remaining.rows.size == page.rows.size
 
   var lines: List<List<Text>> = [
-    ["", "Version"] + page.candidates.map(name => Text(name)) + [remaining.heading, "Electorate"],
+    ["", "Version"] + page.candidates.map(name => shown(name)) + [remaining.heading, "Electorate"],
   ]
   var at = 0
   for name, row in page.rows {
-    lines.push(cells(name, "{row.version}", row.tally, remaining.rows[at]))
+    lines.push(cells(shown(name), "{row.version}", row.tally, remaining.rows[at]))
     at += 1
   }
 
@@ -98,8 +98,8 @@ fn content_text(content: Report, candidates: [Name]) -> Text {
   "{content.status.name}: {counts.join(", ")}"
 }
 
-// A direction mark in a name would otherwise reverse the numbers that follow it. format_table does
-// the same for its cells.
+// A direction mark in a name would otherwise reverse the numbers that follow it. A table's cells
+// need this too, since format_table drops some marks, and two names could then look the same.
 fn shown(name: Str) -> Text { printf.replace_control_chars(name) }
 
 fn title(page: Page) -> Text { "{shown(page.region.title())}, version {page.version}" }
