@@ -1,5 +1,10 @@
 # Notes
 
+## Open questions
+- Does rule 14 cover another election's files being copied over a site's own, as by `rsync`, during an
+  import? It's taken for a change by hand, and isn't noticed. To notice it, a journal entry would have to
+  name its election, which changes what's saved.
+
 ## Rules that must always hold
 1. Every published total equals the sum of the child versions that it names, and those can be read.
 2. An older revision never replaces a newer one, at a polling place or on the way up.

@@ -211,7 +211,8 @@ With 50,000 places on a four-core machine, `init` took 7 s and an import of one 
 for every place took 118 s from one importer and 26 s from sixteen, and `audit` took 4 s. With two reports
 for every place, the site took 830 MB. With every place disputed, `pending` took under a second and 56 MB.
 Each version of a disputed place has all of its contents so far, so 3,000 of one revision took 212 MB.
-`show --turnout` took 0.4 s and 35 MB for a nation of 50,000 places.
+`show --turnout` took 0.4 s and 35 MB for a nation of 50,000 places. `recover` took 0.6 s with nothing to do,
+and 4 s with every place climbing.
 
 ## What's proved, and what isn't
 

@@ -39,6 +39,7 @@ pub fn create(path: Path, first_pages: [Page]) {
   top.make_folders(draft_name, durable: false)
   draft = top.subfolder(draft_name)
   for page in first_pages {
+    // A parent's folder is made on the way to its waiting/.
     folder = if page.region.is_place() {
       folder_of(page.region)
     } else {
