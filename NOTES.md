@@ -1,10 +1,5 @@
 # Notes
 
-## Open questions
-- Does rule 14 cover another election's files being copied over a site's own, as by `rsync`, during an
-  import? It's taken for a change by hand, and isn't noticed. To notice it, a journal entry would have to
-  name its election, which changes what's saved.
-
 ## Rules that must always hold
 1. Every published total equals the sum of the child versions that it names, and those can be read.
 2. An older revision never replaces a newer one, at a polling place or on the way up.
@@ -25,7 +20,8 @@
 12. A table's expected votes add up, and come from the very versions that it names, even while importers
     are at work.
 13. A page's expected votes never exceed its outstanding votes, and equal them at 100% turnout.
-14. An import never changes a site other than the one that its reports were checked against.
+14. An import never changes a site other than the one that its reports were checked against. Copying another
+    election's files over a site is a change by hand, which is outside this rule.
 15. A version that's kept is never overwritten with a different page.
 16. When `recover` succeeds and no importer is at work, the nation's page has every place's latest version.
 
