@@ -6,6 +6,7 @@ import server/scenarios {
   HostProcess, power_loss, read_file, run_command, start_command, wait, write_file,
 }
 import ./helpers { expect_settled, header, hold_lock, import_lines, nation_votes, with_election }
+import ./interruptions { at_each_file_operation }
 
 test "whoever gets a level first absorbs the others, and readers don't wait" with scenarios {
   lines = [
@@ -41,15 +42,12 @@ test "however two importers overlap, the nation gets the newest of both" with sc
   // After the short pause they run side by side. In the long one, the second gets as far as it can.
   pause = each(20ms, 1s)
   with_election(() => {
-    operation = each(1..=200)
-    (first_result, second_result) = sim.pause_at_file_operation(
-      operation,
+    (first_result, second_result) = at_each_file_operation(
       pause,
       () => import_lines(["Ohio,Dayton,North,1,final,7,2"]),
       _ => import_lines([second]),
     )
 
-    if operation == 200 { expect second_result is none }  // So no operation was left out.
     expect first_result.exit_code == 0
     expect (second_result else import_lines([second])).exit_code == 0
     expect run_command("show site").stdout.contains(verdict)
@@ -86,16 +84,14 @@ test "an importer arrives even if the one that took its mark is killed" with sce
     mark_file = "{parent}/waiting/{mark}"
     expect read_file(mark_file) is not none
 
-    operation = each(1..=200)
-    (_, killed) = sim.pause_at_file_operation(
-      operation,
+    (_, killed) = at_each_file_operation(
       1s,
       () => import_lines(["Ohio,Dayton,North,1,final,7,0"]),
       caller => sim.kill(caller),
     )
 
-    // So no operation was left out, and taking the mark was among them.
-    if operation == 200 { expect killed is none and read_file(mark_file) is none }
+    // Taking the mark was among those operations.
+    if killed is none { expect read_file(mark_file) is none }
 
     survivor.signal(:cont)
     expect survivor.wait_for_exit(1m) == 0

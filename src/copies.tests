@@ -10,6 +10,7 @@ import ./helpers {
   abandon, correction, expect_settled, files_in, header, hold_lock, import_lines, names_in,
   nation_votes, remove_tree, with_full_count,
 }
+import ./interruptions { at_each_file_operation }
 
 const dayton = "site/nation/regions/Ohio/regions/Dayton"
 const one_applied = "1 applied, 0 repeated, 0 outdated, 0 conflicting\n"
@@ -191,15 +192,9 @@ test "however two importers overlap on such a site, both arrive" with scenarios 
   with_full_count(() => {
     remove_empty_folders()
     neighbor = "Ohio,Dayton,North,2,final,51,40"
-    operation = each(1..=250)
-    (first, second) = sim.pause_at_file_operation(
-      operation,
-      1s,
-      () => import_lines([correction]),
-      _ => import_lines([neighbor]),
-    )
+    (first, second) =
+      at_each_file_operation(1s, () => import_lines([correction]), _ => import_lines([neighbor]))
 
-    if operation == 250 { expect second is none }  // So no operation was left out.
     expect first == CommandResult { stdout: one_applied }
     expect (second else import_lines([neighbor])) == first
     expect nation_votes() == "91,280"

@@ -1,7 +1,7 @@
 // Places that were sent different reports of one revision.
-import sim
 import server/scenarios { CommandResult, kill, power_loss, read_file, run_command }
 import ./helpers { expect_settled, import_lines, rival, with_full_count }
+import ./interruptions { at_each_file_operation }
 
 const south_conflict = "totals: Ohio/Dayton/South already has a different revision 1\n"
 
@@ -158,15 +158,12 @@ test "wherever its importer dies, each new content makes one version" with scena
   cuts_power = each(false, true)
   with_full_count(() => {
     untouched = run_command("show site Ohio/Dayton/South")
-    operation = each(1..=250)
-    (_, died) = sim.pause_at_file_operation(
-      operation,
+    _ = at_each_file_operation(
       1s,
       () => import_lines([rival, third]),
       _ => if cuts_power { power_loss() } else { kill() },
     )
 
-    if operation == 250 { expect died is none }  // So no operation was left out.
     expect run_command("audit site").exit_code == 0
     is_unfinished = read_file("site/journal/0/changes.json") is not none
     expect run_command("recover site").exit_code == if is_unfinished { 4 } else { 0 }
@@ -184,15 +181,9 @@ test "however two importers overlap, the place keeps each of their contents once
   run_as_written()
   pause = each(20ms, 1s)
   with_full_count(() => {
-    operation = each(1..=200)
-    (first, second) = sim.pause_at_file_operation(
-      operation,
-      pause,
-      () => import_lines([rival]),
-      _ => import_lines([third, rival]),
-    )
+    (first, second) =
+      at_each_file_operation(pause, () => import_lines([rival]), _ => import_lines([third, rival]))
 
-    if operation == 200 { expect second is none }  // So no operation was left out.
     expect first.exit_code == 4 and (second else import_lines([third, rival])).exit_code == 4
     expect_three_contents()
   })

@@ -10,6 +10,7 @@ import ./helpers {
   abandon, expect_settled, header, hold_lock, import_lines, refusal, remove_tree, utah_entry,
   with_election,
 }
+import ./interruptions { at_each_file_operation }
 
 const two_reports: [Str] = ["Ohio,Dayton,North,1,final,7,2", "Utah,Provo,West,1,final,1,3"]
 
@@ -97,19 +98,14 @@ test "an import succeeds whenever another user makes the slot that it would take
   run_as_written()
   mode: Mode = each(0, 0o555)
   with_election(() => {
-    operation = each(1..=100)
-    (imported, was_first) = sim.pause_at_file_operation(
-      operation,
+    (imported, _) = at_each_file_operation(
       1s,
       () => import_lines(two_reports),
       _ => {
-        is_new = not main_host().run_function(() => io.exists("site/journal/0"))
-        if is_new { make_slot("0", mode) }
-        is_new
+        if not main_host().run_function(() => io.exists("site/journal/0")) { make_slot("0", mode) }
       },
     )
 
-    if operation == 100 { expect was_first == false }  // So no operation was left out.
     expect imported.exit_code == 0 and summaries() == after_two_reports
   })
 }
@@ -210,15 +206,12 @@ test "wherever its importer or its recovery is killed, a conflict is reported" w
   with_election(() => {
     import_other_utah_report()
     if kills_recovery { leave_unsynced_entry() }
-    operation = each(1..=300)
-    (victim, killed) = sim.pause_at_file_operation(
-      operation,
+    (victim, _) = at_each_file_operation(
       1s,
       () => if kills_recovery { run_command("recover site") } else { import_lines(two_reports) },
       _ => kill(),
     )
 
-    if operation == 300 { expect killed is none }  // So no operation was left out.
     errors = victim.stderr + run_command("recover site").stderr
 
     // The other report shows whether the change had got as far as the journal.
@@ -270,10 +263,7 @@ test "whatever fails, recovery applies all of an import once, or none of it" wit
 test "what's built on a killed importer's work survives a power cut" with scenarios {
   set_time_limit(10m)
   with_election(() => {
-    operation = each(1..=200)
-    (_, killed) =
-      sim.pause_at_file_operation(operation, 1s, () => import_lines(two_reports[..1]), _ => kill())
-    if operation == 200 { expect killed is none }  // So no operation was left out.
+    _ = at_each_file_operation(1s, () => import_lines(two_reports[..1]), _ => kill())
 
     // If the next importer only repeats the report, it may have nothing of its own to publish.
     (count, verdict) = each((1, "Ada leads by 5, with 400"), (2, "Ada leads by 3, with 250"))
@@ -300,9 +290,7 @@ test "a power cut during recovery doesn't leave half of a change" with scenarios
   with_election(() => {
     untouched = summaries()
     leave_unsynced_entry()
-    operation = each(1..=300)
-    (_, has_begun) = sim.pause_at_file_operation(
-      operation,
+    (_, has_begun) = at_each_file_operation(
       1m,
       () => run_command("recover site"),
       _ => {
@@ -312,7 +300,6 @@ test "a power cut during recovery doesn't leave half of a change" with scenarios
       },
     )
 
-    if operation == 300 { expect has_begun is none }  // So no operation was left out.
     expect run_command("audit site").exit_code == 0
     expect run_command("recover site").exit_code == 0
     expect_settled()
@@ -362,15 +349,9 @@ test "an importer never takes the slot of one that has just died" with scenarios
   set_time_limit(10m)
   run_as_written()
   with_election(() => {
-    operation = each(1..=200)
-    (imported, died) = sim.pause_at_file_operation(
-      operation,
-      1m,
-      () => import_lines(two_reports[..1]),
-      _ => die_below_utah(),
-    )
+    (imported, died) =
+      at_each_file_operation(1m, () => import_lines(two_reports[..1]), _ => die_below_utah())
 
-    if operation == 200 { expect died is none }  // So no operation was left out.
     if died is none { die_below_utah() }
     expect imported.exit_code == 0
     expect run_command("recover site").exit_code == 0
@@ -409,10 +390,7 @@ test "wherever an importer died, the next election in its folder gets no votes" 
   set_time_limit(10m)
   run_as_written()
   with_election(() => {
-    operation = each(1..=300)
-    (_, killed) =
-      sim.pause_at_file_operation(operation, 1s, () => import_lines(two_reports), _ => kill())
-    if operation == 300 { expect killed is none }  // So no operation was left out.
+    (_, killed) = at_each_file_operation(1s, () => import_lines(two_reports), _ => kill())
 
     remove_tree("site/nation")
     started = run_command(second_init)

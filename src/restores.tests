@@ -1,11 +1,11 @@
 // Sites with a page that was put back, as from a backup.
 import io
-import sim
 import server/scenarios { CommandResult, kill, main_host, run_command, write_file }
 import ./helpers {
   contents, expect_settled, files_in, folder_of, header, import_lines, nation_votes, west_reports,
   with_two_places,
 }
+import ./interruptions { at_each_file_operation }
 
 const north_report = "Ohio,Dayton,North,1,partial,50,40"
 
@@ -147,15 +147,12 @@ test "a command that stalls while two versions go by doesn't take that for damag
   )
   with_two_places(() => {
     write_file("north.csv", "{header}\n{north_report}\n")
-    operation = each(1..=250)
-    (stalled, others) = sim.pause_at_file_operation(
-      operation,
+    (stalled, others) = at_each_file_operation(
       5s,
       () => run_command(command),
       _ => west_reports.map(line => import_lines([line]).exit_code),
     )
 
-    if operation == 250 { expect others is none }  // So no operation was left out.
     expect stalled.exit_code == 0 and stalled.stderr == ""
     expect (others else []).all(exit_code => exit_code == 0)
   })
@@ -178,9 +175,7 @@ test "a power cut over a killed importer's page isn't taken for damage" with sce
   luck = each(0..16)
   with_three_versions(() => {
     unsync_nation_page()
-    operation = each(1..=250)
-    (_, cut) = sim.pause_at_file_operation(
-      operation,
+    _ = at_each_file_operation(
       1m,
       () => import_lines([north_report]),
       _ => {
@@ -189,7 +184,6 @@ test "a power cut over a killed importer's page isn't taken for damage" with sce
       },
     )
 
-    if operation == 250 { expect cut is none }  // So no operation was left out.
     expect run_command("audit site").exit_code == 0
     expect import_lines([north_report, west_reports[2]]).exit_code == 0
     expect nation_votes() == "60,179"

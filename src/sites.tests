@@ -1,7 +1,7 @@
 // Readers beside an importer.
-import sim
 import server/scenarios { CommandResult, run_command }
 import ./helpers { import_lines, with_election }
+import ./interruptions { at_each_file_operation }
 
 const reads: [Str] = [
   "show site --depth 3",
@@ -41,9 +41,7 @@ test "wherever an importer stalls, readers get whole pages at once" with scenari
   run_as_written()
   with_first_report(() => {
     before = read_all()
-    operation = each(1..=200)
-    (imported, seen) = sim.pause_at_file_operation(
-      operation,
+    (imported, seen) = at_each_file_operation(
       pause,
       () => correct_it(),
       _ => without_waiting(() => {
@@ -52,7 +50,6 @@ test "wherever an importer stalls, readers get whole pages at once" with scenari
       }),
     )
 
-    if operation == 200 { expect seen is none }  // So no operation was left out.
     expect imported.exit_code == 0
     after = read_all()
     for at, shown in seen else after {
@@ -73,15 +70,12 @@ test "wherever a reader stalls, it gets one picture and holds no importer up" wi
   )
   with_first_report(() => {
     before = run_command(command)
-    operation = each(1..=100)
-    (shown, imported) = sim.pause_at_file_operation(
-      operation,
+    (shown, imported) = at_each_file_operation(
       pause,
       () => run_command(command),
       _ => without_waiting(() => correct_it()),
     )
 
-    if operation == 100 { expect imported is none }  // So no operation was left out.
     expect (imported else correct_it()).exit_code == 0
     expect shown.exit_code == 0
 

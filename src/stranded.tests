@@ -1,5 +1,4 @@
 // Versions that are still climbing, with no journal entry that could carry them.
-import sim
 import server/scenarios {
   CommandResult, kill, main_host, power_loss, remove_file, run_command, write_file,
 }
@@ -7,6 +6,7 @@ import ./helpers {
   abandon, contents, correction, expect_settled, files_in, folder_of, header, import_lines,
   nation_votes, remove_tree, rival, west_reports, with_full_count, with_two_places,
 }
+import ./interruptions { at_each_file_operation }
 
 // Gives the region the files of its own that it has in `backup`, and leaves its children alone.
 fn restore(region: Str, backup: Map<Text, Text>) {
@@ -90,14 +90,7 @@ test "wherever an importer died, recover needs no journal to bring every place u
   run_as_written()
   south = each(correction, rival)
   with_full_count(() => {
-    operation = each(1..=300)
-    (_, killed) = sim.pause_at_file_operation(
-      operation,
-      1s,
-      () => import_lines([south, west_correction]),
-      _ => kill(),
-    )
-    if operation == 300 { expect killed is none }  // So no operation was left out.
+    _ = at_each_file_operation(1s, () => import_lines([south, west_correction]), _ => kill())
     remove_tree("site/journal")
     expect_recovery()
   })
@@ -188,15 +181,12 @@ test "wherever recover dies, the next one finishes the climb" with scenarios {
   run_as_written()
   cuts_power = each(false, true)
   with_stranded_places(() => {
-    operation = each(1..=300)
-    (_, died) = sim.pause_at_file_operation(
-      operation,
+    _ = at_each_file_operation(
       1s,
       () => run_command("recover site"),
       _ => if cuts_power { power_loss() } else { kill() },
     )
 
-    if operation == 300 { expect died is none }  // So no operation was left out.
     expect_recovery()
     expect run_command("show site").stdout.starts_with("Nation, version 2\n")
   })
@@ -219,15 +209,9 @@ test "however recover overlaps with an importer or another recover, all arrives"
   (other, votes) = each(("recover site", "90,281"), ("import site north.csv", "91,281"))
   with_stranded_places(() => {
     write_file("north.csv", "{header}\nOhio,Dayton,North,2,final,51,40\n")
-    operation = each(1..=300)
-    (recovered, second) = sim.pause_at_file_operation(
-      operation,
-      pause,
-      () => run_command("recover site"),
-      _ => run_command(other),
-    )
+    (recovered, second) =
+      at_each_file_operation(pause, () => run_command("recover site"), _ => run_command(other))
 
-    if operation == 300 { expect second is none }  // So no operation was left out.
     expect recovered == CommandResult {} and (second else run_command(other)).exit_code == 0
     expect nation_votes() == votes
     expect_settled()

@@ -1,13 +1,13 @@
 // Sites that are moved or replaced while a command is at work on them.
 import file_details
 import io
-import sim
 import tasks
 import server/scenarios { CommandResult, main_host, run_command, wait, write_file }
 import ./helpers {
   abandon, expect_settled, files_in, hold_lock, import_lines, names_in, nation_votes, remove_tree,
   utah_entry, with_election,
 }
+import ./interruptions { at_each_file_operation }
 
 const two_reports: [Str] = ["Ohio,Dayton,North,1,final,90,10", "Utah,Provo,West,1,final,90,10"]
 
@@ -105,15 +105,12 @@ test "whenever its site is swapped, a command changes just one site, rightly" wi
       link_site_to("first")
     }
 
-    operation = each(1..=400)
-    (result, swapped) = sim.pause_at_file_operation(
-      operation,
+    (result, swapped) = at_each_file_operation(
       1m,
       () => if imports { import_lines(two_reports[..1]) } else { run_command("recover site") },
       _ => swap.carry_out(),
     )
 
-    if operation == 400 { expect swapped is none }  // So no operation was left out.
     if swapped is none { swap.carry_out() }
 
     if swap == :move_away {
@@ -152,9 +149,7 @@ test "whenever an election is started over, it gets no reports meant for the las
   run_as_written()
   removed = each("site", "site/nation")
   with_election(() => {
-    operation = each(1..=250)
-    (imported, started) = sim.pause_at_file_operation(
-      operation,
+    (imported, started) = at_each_file_operation(
       1m,
       () => import_lines(two_reports[..1]),
       _ => {
@@ -162,8 +157,6 @@ test "whenever an election is started over, it gets no reports meant for the las
         run_command(other_init.replace("other", "site"))
       },
     )
-
-    if operation == 250 { expect started is none }  // So no operation was left out.
 
     // It's refused once the reports are in the journal.
     if started?.exit_code != 0 { return }
@@ -181,15 +174,12 @@ test "whenever its link is switched, init changes just one folder" with scenario
     untouched = names_in("other")
     main_host().run_function(() => io.make_folders("first"))
     link_site_to("first")
-    operation = each(1..=600)
-    (started, swapped) = sim.pause_at_file_operation(
-      operation,
+    (started, swapped) = at_each_file_operation(
       1m,
       () => run_command("init site map.csv -c Cy"),
       _ => link_site_to("other"),
     )
 
-    if operation == 600 { expect swapped is none }  // So no operation was left out.
     expect names_in("other") == untouched
     if started.exit_code == 0 {
       expect run_command("audit first").exit_code == 0
