@@ -1,9 +1,11 @@
-import system
 import tasks
 import server/scenarios { CommandResult, remove_file, run_command, wait, write_file }
-import ./helpers { contents, hold_lock, import_lines, with_election }
+import ./helpers {
+  folder_of, hold_lock, import_lines, page_file, text_of, version_file, with_election,
+}
 
-const provo = "site/nation/regions/Utah/regions/Provo"
+const provo = "Utah/Provo"
+const west = "Utah/Provo/West"
 
 fn with_corrected_report(scene: fn()) {
   with_election(() => {
@@ -29,11 +31,11 @@ test "a sound site passes" with scenarios {
 test "a change that's on its way is counted" with scenarios {
   (held, counts) = each(
     (provo, "11 versions add up, with 1 climbing"),
-    ("site/nation", "13 versions add up, with 1 climbing"),
+    ("", "13 versions add up, with 1 climbing"),
   )
   with_election(() => {
     _ = tasks.all(
-      () => hold_lock(system.any_path(held)),
+      () => hold_lock(folder_of(held)),
       () => import_lines(["Utah,Provo,West,1,final,7,2"]),
       () => {
         wait(500ms)
@@ -47,7 +49,7 @@ test "a change that's on its way is counted" with scenarios {
 test "a page that leaves out a child is found" with scenarios {
   with_corrected_report(() => {
     write_file(
-      "{provo}/version-0.json",
+      version_file(provo, 0),
       `{"region":{"names":["Utah","Provo"]},"version":0,"candidates":["Ada","Bo"],`
         + `"total":{"electorate":0,"outstanding":0,"votes":[0,0]},"rows":{}}`,
     )
@@ -57,10 +59,7 @@ test "a page that leaves out a child is found" with scenarios {
 
 test "a page that adds up, but not to what it names, is found" with scenarios {
   with_corrected_report(() => {
-    write_file(
-      "{provo}/version-1.json",
-      contents("{provo}/version-1.json").replace("[7,2]", "[8,1]"),
-    )
+    write_file(version_file(provo, 1), text_of(version_file(provo, 1)).replace("[7,2]", "[8,1]"))
     expect_fault("version 1 of Utah/Provo doesn't match version 1 of West")
 
     shown = run_command("show site --version 1 --depth 2")
@@ -71,17 +70,17 @@ test "a page that adds up, but not to what it names, is found" with scenarios {
 
 test "a revision that went back or stood still is found" with scenarios {
   with_corrected_report(() => {
-    file = "{provo}/regions/West/page.json"
-    write_file(file, contents(file).replace(`"revision":2`, `"revision":` + each("0", "1")))
+    file = page_file(west)
+    write_file(file, text_of(file).replace(`"revision":2`, `"revision":` + each("0", "1")))
     expect_fault("version 2 of Utah/Provo/West has no higher revision than the version before it")
   })
 }
 
 test "a row that went back is found" with scenarios {
   with_corrected_report(() => {
-    first = contents("{provo}/version-0.json")
+    first = text_of(version_file(provo, 0))
     write_file(
-      "{provo}/page.json",
+      page_file(provo),
       first.replace(`"version":0,"candidates"`, `"version":2,"candidates"`),
     )
     expect_fault("version 2 of Utah/Provo went back to an older West")
@@ -90,19 +89,19 @@ test "a row that went back is found" with scenarios {
 
 test "a lost or misplaced version is found" with scenarios {
   with_corrected_report(() => {
-    write_file("{provo}/version-1.json", contents("{provo}/version-0.json"))
+    write_file(version_file(provo, 1), text_of(version_file(provo, 0)))
     expect_fault("version 0 of Utah/Provo is filed as 1")
-    write_file("{provo}/version-1.json", contents("site/nation/version-1.json"))
+    write_file(version_file(provo, 1), text_of(version_file("", 1)))
     expect_fault("a page of Nation is filed under Utah/Provo")
-    remove_file("{provo}/version-1.json")
-    expect_fault("{provo}/version-1.json: no such file or folder")
+    remove_file(version_file(provo, 1))
+    expect_fault("{version_file(provo, 1)}: no such file or folder")
   })
 }
 
 test "a page that gives its votes to other candidates is found" with scenarios {
   with_corrected_report(() => {
-    file = "{provo}/page.json"
-    write_file(file, contents(file).replace(`["Ada","Bo"]`, `["Bo","Ada"]`))
+    file = page_file(provo)
+    write_file(file, text_of(file).replace(`["Ada","Bo"]`, `["Bo","Ada"]`))
     expect_fault("version 2 of Utah/Provo doesn't have the nation's candidates")
 
     shown = run_command("show site --depth 2")
@@ -115,10 +114,10 @@ test "a page that gives its votes to other candidates is found" with scenarios {
 test "any one number or name that's changed in any page is found" with scenarios {
   set_time_limit(10m)
   run_as_written()
-  folder = each("site/nation", "site/nation/regions/Utah", provo, "{provo}/regions/West")
-  file = "{folder}/{each("version-0.json", "version-1.json", "page.json")}"
+  region = each("", "Utah", provo, west)
+  file = each(version_file(region, 0), version_file(region, 1), page_file(region))
   with_corrected_report(() => {
-    sound = contents(file)
+    sound = text_of(file)
     for at in 0..sound.cut_text(`"report"`).0.size {
       // Only names have capitals.
       other = match sound[at] {
@@ -133,8 +132,6 @@ test "any one number or name that's changed in any page is found" with scenarios
     }
   })
 }
-
-const west = "{provo}/regions/West"
 
 // West's versions 1 to 4 each bring one of these contents. The last two leave its total as it was.
 fn with_dispute(scene: fn()) {
@@ -167,24 +164,24 @@ test "a content that's dropped, altered, moved or doubled is found" with scenari
     ["2,7", "3,3", "4,4", "5,4"],
   )
   with_dispute(() => {
-    file = "{west}/page.json"
-    write_file(file, contents(file).replace(rivals_json(west_rivals), rivals_json(rivals)))
+    file = page_file(west)
+    write_file(file, text_of(file).replace(rivals_json(west_rivals), rivals_json(rivals)))
     expect_fault("version 4 of Utah/Provo/West has no higher revision than the version before it")
   })
 }
 
 test "a first content that's altered is found" with scenarios {
   with_dispute(() => {
-    file = "{west}/page.json"
-    write_file(file, contents(file).replace("[7,2]", "[6,2]"))
+    file = page_file(west)
+    write_file(file, text_of(file).replace("[7,2]", "[6,2]"))
     expect_fault("version 4 of Utah/Provo/West has no higher revision than the version before it")
   })
 }
 
 test "a higher revision that doesn't settle the dispute is found" with scenarios {
   with_dispute(() => {
-    file = "{west}/page.json"
-    write_file(file, contents(file).replace(`"revision":1`, `"revision":2`))
+    file = page_file(west)
+    write_file(file, text_of(file).replace(`"revision":1`, `"revision":2`))
     expect_fault("version 4 of Utah/Provo/West is disputed as soon as its revision begins")
   })
 }
@@ -205,8 +202,8 @@ test "a disputed page that breaks the rules for counting is never shown" with sc
     (",{rivals_json(west_rivals)}", ""),
   )
   with_dispute(() => {
-    file = "{west}/page.json"
-    write_file(file, contents(file).replace(sound, damaged))
+    file = page_file(west)
+    write_file(file, text_of(file).replace(sound, damaged))
     result = run_command(each("audit site", "show site Utah/Provo/West"))
     expect result.exit_code == 3 and result.stdout == ""
     expect result.stderr.starts_with("totals: a page of Utah/Provo/West is damaged: ")
@@ -216,8 +213,8 @@ test "a disputed page that breaks the rules for counting is never shown" with sc
 test "a parent's count of disputes has to match its rows, and they their children" with scenarios {
   count = each("", `,"disputed":2`)
   with_dispute(() => {
-    file = "{provo}/page.json"
-    sound = contents(file)
+    file = page_file(provo)
+    sound = text_of(file)
     write_file(file, sound.replace(`,"disputed":1},"rows"`, count + `},"rows"`))
     expect run_command("audit site").stderr.starts_with("totals: a page of Utah/Provo is damaged: ")
     write_file(file, sound.replace(`,"disputed":1`, count))
@@ -226,9 +223,9 @@ test "a parent's count of disputes has to match its rows, and they their childre
 }
 
 test "a dispute that's counted where there's none is found" with scenarios {
-  file = "{west}/{each("version-0.json", "version-1.json")}"
+  file = version_file(west, each(0, 1))
   with_dispute(() => {
-    write_file(file, contents(file).replace(`]},"rows"`, `],"disputed":1},"rows"`))
+    write_file(file, text_of(file).replace(`]},"rows"`, `],"disputed":1},"rows"`))
     result = run_command("audit site")
     expect result.exit_code == 3
     expect result.stderr.starts_with("totals: a page of Utah/Provo/West is damaged: ")

@@ -1,11 +1,12 @@
 // Several importers at once.
 import sim
-import system
 import tasks
 import server/scenarios {
   HostProcess, power_loss, read_file, run_command, start_command, wait, write_file,
 }
-import ./helpers { expect_settled, header, hold_lock, import_lines, nation_votes, with_election }
+import ./helpers {
+  expect_settled, folder_of, header, hold_lock, import_lines, nation_votes, with_election,
+}
 import ./interruptions { at_each_file_operation }
 
 test "whoever gets a level first absorbs the others, and readers don't wait" with scenarios {
@@ -14,7 +15,7 @@ test "whoever gets a level first absorbs the others, and readers don't wait" wit
   ]
   with_election(() => {
     _ = tasks.all(
-      () => hold_lock("site/nation"),
+      () => hold_lock(folder_of("")),
       () => tasks.map(lines, line => { expect import_lines([line]).exit_code == 0 }),
       () => {
         wait(500ms)
@@ -58,7 +59,7 @@ test "however two importers overlap, the nation gets the newest of both" with sc
 // Starts an import, and suspends it where it has left its mark for `parent` and holds no region.
 fn suspend_below(parent: Str, line: Str) -> HostProcess {
   (_, importer) = tasks.all(
-    () => hold_lock(system.any_path(parent)),
+    () => hold_lock(folder_of(parent)),
     () => {
       process = start_command("import site -", piped_input: "{header}\n{line}\n")
       wait(500ms)
@@ -75,13 +76,13 @@ test "an importer arrives even if the one that took its mark is killed" with sce
   set_time_limit(10m)
   run_as_written()
   (place, parent, mark) = each(
-    ("Ohio,Dayton,South", "site/nation/regions/Ohio/regions/Dayton", "South"),
-    ("Ohio,Akron,East", "site/nation/regions/Ohio", "Akron"),
-    ("Utah,Provo,West", "site/nation", "Utah"),
+    ("Ohio,Dayton,South", "Ohio/Dayton", "South"),
+    ("Ohio,Akron,East", "Ohio", "Akron"),
+    ("Utah,Provo,West", "", "Utah"),
   )
   with_election(() => {
     survivor = suspend_below(parent, "{place},1,final,0,9")
-    mark_file = "{parent}/waiting/{mark}"
+    mark_file = "{folder_of(parent)}/waiting/{mark}"
     expect read_file(mark_file) is not none
 
     (_, killed) = at_each_file_operation(
@@ -111,7 +112,7 @@ test "an importer arrives even if the one that took its mark is killed" with sce
 test "an importer waits for a region's lock, however long it's held" with scenarios {
   with_election(() => {
     (_, imported) = tasks.all(
-      () => hold_lock("site/nation/regions/Utah", 5m),
+      () => hold_lock(folder_of("Utah"), 5m),
       () => import_lines(["Utah,Provo,West,1,final,7,2"]),
     )
 
@@ -121,7 +122,7 @@ test "an importer waits for a region's lock, however long it's held" with scenar
 
 test "a stray file among the marks is left alone" with scenarios {
   with_election(() => {
-    file = "site/nation/waiting/{each("Iowa", ".hidden")}"
+    file = "{folder_of("")}/waiting/{each("Iowa", ".hidden")}"
     write_file(file, "")
     expect import_lines(["Utah,Provo,West,1,final,7,2"]).exit_code == 0
     expect nation_votes() == "7,2" and read_file(file) == ""

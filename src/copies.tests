@@ -3,16 +3,13 @@ import io
 import sim
 import system
 import tasks
-import server/scenarios {
-  CommandResult, kill, main_host, power_loss, read_file, run_command, write_file,
-}
+import server/scenarios { CommandResult, kill, main_host, power_loss, run_command, write_file }
 import ./helpers {
-  abandon, correction, expect_settled, files_in, header, hold_lock, import_lines, names_in,
-  nation_votes, remove_tree, with_full_count,
+  abandon, correction, expect_settled, files_in, folder_of, header, hold_lock, import_lines,
+  names_in, nation_votes, page_file, remove_tree, text_of, version_file, with_full_count,
 }
 import ./interruptions { at_each_file_operation }
 
-const dayton = "site/nation/regions/Ohio/regions/Dayton"
 const one_applied = "1 applied, 0 repeated, 0 outdated, 0 conflicting\n"
 
 // The deepest go first, so a folder that had only empty folders goes too.
@@ -52,10 +49,11 @@ fn strand_correction() {
     `{"changes":[{"place":{"names":["Ohio","Dayton","South"]},`
       + `"report":{"revision":2,"status":"final","votes":[10,150]}}]}`,
   )
-  page = read_file("{dayton}/regions/South/page.json") else panic("South has a page")
-  write_file("{dayton}/regions/South/version-1.json", page)
+  south = "Ohio/Dayton/South"
+  page = text_of(page_file(south))
+  write_file(version_file(south, 1), page)
   write_file(
-    "{dayton}/regions/South/page.json",
+    page_file(south),
     page
       .replace(`"version":1`, `"version":2`)
       .replace(`"revision":1`, `"revision":2`)
@@ -95,12 +93,12 @@ test "three importers can start on such a site at once" with scenarios {
 
 test "a town that's lost along with the empty folders is still damage" with scenarios {
   with_full_count(() => {
-    remove_tree(dayton)
+    remove_tree(folder_of("Ohio/Dayton"))
     remove_empty_folders()
     before = files_in("site")
     expect import_lines([correction]) == CommandResult {
       exit_code: 3,
-      stderr: "totals: {dayton}/page.json: no such file or folder\n",
+      stderr: "totals: {page_file("Ohio/Dayton")}: no such file or folder\n",
     }
 
     expect files_in("site") == before
@@ -181,7 +179,7 @@ test "every command does the same on a copy as on the original" (
 test "on such a site, whoever gets a level first still absorbs the others" with scenarios {
   with_full_count(() => {
     remove_empty_folders()
-    _ = tasks.all(() => hold_lock("site/nation"), () => correct_every_place_at_once())
+    _ = tasks.all(() => hold_lock(folder_of("")), () => correct_every_place_at_once())
     expect run_command("show site").stdout.starts_with("Nation, version 2\n")
   })
 }

@@ -1,18 +1,19 @@
 // Sites whose files aren't as this program left them.
 import server/scenarios { CommandResult, read_file, remove_file, run_command, write_file }
 import ./helpers {
-  abandon, contents, folder_of, import_lines, nation_votes, remove_tree, utah_entry, with_election,
+  abandon, folder_of, import_lines, nation_votes, page_file, remove_tree, text_of, utah_entry,
+  version_file, with_election,
 }
 
-fn edit_file(file: Str, change: fn(Str) -> Text) { write_file(file, change(contents(file))) }
+fn edit_file(file: Str, change: fn(Str) -> Text) { write_file(file, change(text_of(file))) }
 
 test "a page with no next version is damaged, and holds no other import up" with scenarios {
   region = each("Utah", "Utah/Provo/West")
   with_election(() => {
     // The version that its parent names is still there, so nothing else is found first.
-    write_file("{folder_of(region)}/version-0.json", contents("{folder_of(region)}/page.json"))
+    write_file(version_file(region, 0), text_of(page_file(region)))
     edit_file(
-      "{folder_of(region)}/page.json",
+      page_file(region),
       page => page.replace(`"version":0,"cand`, `"version":9223372036854775807,"cand`),
     )
     abandon("0", utah_entry)
@@ -28,7 +29,7 @@ test "a town whose folder is lost is damage, and not a mistake in the input" wit
     remove_tree(folder_of("Utah/Provo"))
     lost = CommandResult {
       exit_code: 3,
-      stderr: "totals: {folder_of("Utah/Provo")}/page.json: no such file or folder\n",
+      stderr: "totals: {page_file("Utah/Provo")}: no such file or folder\n",
     }
 
     expect import_lines(["Utah,Provo,West,1,final,7,2"]) == lost
@@ -39,7 +40,7 @@ test "a town whose folder is lost is damage, and not a mistake in the input" wit
 type Damage = garbled | lost_page | lost_folder | gone_back
 
 fn Damage.inflict(self, region: Str) {
-  file = "{folder_of(region)}/page.json"
+  file = page_file(region)
   match self {
     :garbled => write_file(file, "\{")
     :lost_page => remove_file(file)
@@ -114,10 +115,9 @@ test "an import doesn't build on a page that has gone back" with scenarios {
 
 // As if the region's page had been restored from a backup, and its parent's hadn't.
 fn go_back_one_version(region: Str) {
-  folder = folder_of(region)
   var version = 0
-  while read_file("{folder}/version-{version + 1}.json") is not none { version += 1 }
-  write_file("{folder}/page.json", contents("{folder}/version-{version}.json"))
+  while read_file(version_file(region, version + 1)) is not none { version += 1 }
+  write_file(page_file(region), text_of(version_file(region, version)))
 }
 
 test "recovery changes no page if the change has to pass a damaged one" with scenarios {
@@ -128,7 +128,7 @@ test "recovery changes no page if the change has to pass a damaged one" with sce
   with_election(() => {
     expect import_lines([line_for("Utah/Provo/West", 0)]).exit_code == 0
     damage.inflict(region)
-    place_file = "{folder_of("Utah/Provo/West")}/page.json"
+    place_file = page_file("Utah/Provo/West")
     before = read_file(place_file)
     abandon("0", utah_entry)
     expect run_command("recover site").exit_code == 3

@@ -1,6 +1,6 @@
 // Places that were sent different reports of one revision.
 import server/scenarios { CommandResult, kill, power_loss, read_file, run_command }
-import ./helpers { expect_settled, import_lines, rival, with_full_count }
+import ./helpers { expect_settled, import_lines, page_file, rival, version_file, with_full_count }
 import ./interruptions { at_each_file_operation }
 
 const south_conflict = "totals: Ohio/Dayton/South already has a different revision 1\n"
@@ -132,11 +132,11 @@ const old_south = `{"region":{"names":["Ohio","Dayton","South"]},"version":1,`
   + `"rows":{},"report":{"revision":1,"status":"final","votes":[150,10]}}`
 
 test "a page without a dispute is saved as it always was, and can become disputed" with scenarios {
-  south = "site/nation/regions/Ohio/regions/Dayton/regions/South"
+  south = "Ohio/Dayton/South"
   with_full_count(() => {
-    expect read_file("{south}/page.json") == old_south
+    expect read_file(page_file(south)) == old_south
     expect import_lines([rival]).exit_code == 4
-    expect read_file("{south}/version-1.json") == old_south
+    expect read_file(version_file(south, 1)) == old_south
   })
 }
 

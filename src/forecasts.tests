@@ -1,6 +1,6 @@
 // The votes that are expected at a turnout.
 import server/scenarios { CommandResult, run_command, write_file }
-import ./helpers { import_lines, with_election, with_map }
+import ./helpers { import_lines, page_file, with_election, with_map }
 import ./regions { Region }
 import ./reports { Report, Status }
 import ./tallies { max_count }
@@ -203,10 +203,7 @@ test "a turnout is a whole number from 1 to 100" with scenarios {
 
 test "with a turnout, a damaged place far below gives no table" with scenarios {
   with_early_count(() => {
-    write_file(
-      "site/nation/regions/Utah/regions/Provo/regions/West/page.json",
-      `{"region":{"names":["Utah","Provo","West`,
-    )
+    write_file(page_file("Utah/Provo/West"), `{"region":{"names":["Utah","Provo","West`)
     shown = run_command("show site --turnout 60{each("", " --depth 3", " --depth 1 --json")}")
     expect shown.exit_code == 3 and shown.stdout == "" and shown.stderr.contains("Utah/Provo/West")
     expect run_command("show site Ohio --turnout 60").exit_code == 0

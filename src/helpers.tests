@@ -83,9 +83,9 @@ pub fn import_lines(lines: [Str]) -> CommandResult {
 }
 
 // Holds the lock on a region or a slot, as a slow importer would.
-pub fn hold_lock(folder: Path, time: Duration = 1s) {
+pub fn hold_lock(folder: Str, time: Duration = 1s) {
   main_host().run_function(() => {
-    _lock = io.lock("{folder}/")
+    _lock = io.lock(system.any_path("{folder}/"))
     _ = tasks.sleep(time)
   })
 }
@@ -94,6 +94,7 @@ pub fn remove_tree(folder: Str) {
   main_host().run_function(() => io.remove_tree(system.any_path(folder)))
 }
 
+// A region is written as for `show`, such as "Ohio/Dayton", and the nation as "".
 pub fn folder_of(region: Str) -> Text {
   if region == "" {
     "site/nation"
@@ -102,9 +103,15 @@ pub fn folder_of(region: Str) -> Text {
   }
 }
 
-pub fn contents(file: Str) -> Text { read_file(file) else panic("{file} was published") }
+pub fn page_file(region: Str) -> Text { "{folder_of(region)}/page.json" }
 
-// The contents of each file, by its path below the folder.
+pub fn version_file(region: Str, version: Int) -> Text {
+  "{folder_of(region)}/version-{version}.json"
+}
+
+pub fn text_of(file: Str) -> Text { read_file(file) else panic("{file} was published") }
+
+// The text of each file, by its path below the folder.
 pub fn files_in(folder: Path) -> Map<Text, Text> {
   main_host().run_function(() => {
     files = io.walk(folder, _ => true).filter(entry => entry.stat.kind == :file)
@@ -116,9 +123,7 @@ pub fn names_in(folder: Path) -> List<Text> {
   main_host().run_function(() => io.walk(folder, _ => true).map(entry => entry.name))
 }
 
-pub fn abandon(slot: Str, contents: Str) {
-  write_file("site/journal/{slot}/changes.json", contents)
-}
+pub fn abandon(slot: Str, entry: Str) { write_file("site/journal/{slot}/changes.json", entry) }
 
 pub const utah_entry = `{"changes":[{"place":{"names":["Utah","Provo","West"]},`
   + `"report":{"revision":1,"status":"final","votes":[1,3]}}]}`

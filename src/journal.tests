@@ -7,8 +7,8 @@ import server/scenarios {
   CommandResult, kill, main_host, power_loss, read_file, run_command, start_command, wait,
 }
 import ./helpers {
-  abandon, expect_settled, header, hold_lock, import_lines, refusal, remove_tree, utah_entry,
-  with_election,
+  abandon, expect_settled, folder_of, header, hold_lock, import_lines, refusal, remove_tree,
+  utah_entry, with_election,
 }
 import ./interruptions { at_each_file_operation }
 
@@ -363,7 +363,7 @@ test "an importer never takes the slot of one that has just died" with scenarios
 // Kills an importer whose report has got as far as its town.
 fn die_below_utah() {
   _ = tasks.all(
-    () => hold_lock("site/nation/regions/Utah"),
+    () => hold_lock(folder_of("Utah")),
     () => {
       importer = start_command("import site -", piped_input: "{header}\n{two_reports[1]}\n")
       wait(500ms)
@@ -379,7 +379,7 @@ test "init refuses a folder that still has another election's change" with scena
   with_election(() => {
     abandon("0", utah_entry)
     expect run_command(second_init) == refusal("the site already has an election")
-    remove_tree("site/nation")
+    remove_tree(folder_of(""))
     expect run_command(second_init) == refusal(stale_journal)
     remove_tree("site/journal")
     expect run_command(second_init).exit_code == 0
@@ -392,7 +392,7 @@ test "wherever an importer died, the next election in its folder gets no votes" 
   with_election(() => {
     (_, killed) = at_each_file_operation(1s, () => import_lines(two_reports), _ => kill())
 
-    remove_tree("site/nation")
+    remove_tree(folder_of(""))
     started = run_command(second_init)
     if started.exit_code == 0 {
       expect run_command("recover site") == CommandResult {}

@@ -2,12 +2,14 @@
 import server/scenarios {
   CommandResult, check_concurrent, power_loss, read_file, run_command, write_file,
 }
-import ./helpers { header, import_lines, init_command, refusal, with_election, with_map }
+import ./helpers {
+  header, import_lines, init_command, page_file, refusal, text_of, with_election, with_map,
+}
 
 test "init gives each region a page, and never starts over" with scenarios {
   with_map(() => {
     expect run_command(init_command) == CommandResult { stdout: "4 polling places\n" }
-    expect read_file("site/nation/regions/Utah/page.json")
+    expect read_file(page_file("Utah"))
       == `{"region":{"names":["Utah"]},"version":0,"candidates":["Ada","Bo"],`
         + `"total":{"electorate":150,"outstanding":150,"votes":[0,0]},"rows":{"Provo":`
         + `{"version":0,"tally":{"electorate":150,"outstanding":150,"votes":[0,0]}}}}`
@@ -28,7 +30,7 @@ test "init refuses a bad map" with scenarios {
   with_map(() => {
     expect run_command("init site - -c Ada", input: "state,town,place,electorate\n{lines}")
       == refusal(message)
-    expect read_file("site/nation/page.json") is none
+    expect read_file(page_file("")) is none
   })
 }
 
@@ -113,8 +115,8 @@ test "show refuses what isn't there" with scenarios {
 
 test "a page that doesn't add up is never shown" with scenarios {
   with_election(() => {
-    file = "site/nation/regions/Utah/page.json"
-    page = read_file(file) else panic("init wrote it")
+    file = page_file("Utah")
+    page = text_of(file)
     write_file(
       file,
       page.replace(

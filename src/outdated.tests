@@ -2,7 +2,8 @@
 import tasks
 import server/scenarios { CommandResult, run_command, wait }
 import ./helpers {
-  abandon, correction, hold_lock, import_lines, nation_votes, utah_entry, with_full_count, with_map,
+  abandon, correction, folder_of, hold_lock, import_lines, nation_votes, utah_entry,
+  with_full_count, with_map,
 }
 
 fn south(revision: Int) -> Text { "Ohio,Dayton,South,{revision},final,150,11" }
@@ -80,7 +81,7 @@ test "the revision that's named stood when the file's highest was judged" with s
   with_full_count(() => {
     expect import_lines([south(22)]).exit_code == 0
     (_, imported, _) = tasks.all(
-      () => hold_lock("site/nation/regions/Utah/regions/Provo/regions/West", 5s),
+      () => hold_lock(folder_of("Utah/Provo/West"), 5s),
       () => import_lines([south(first), west, south(second)]),
       () => {
         wait(1s)

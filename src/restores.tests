@@ -2,8 +2,8 @@
 import io
 import server/scenarios { CommandResult, kill, main_host, run_command, write_file }
 import ./helpers {
-  contents, expect_settled, files_in, folder_of, header, import_lines, nation_votes, west_reports,
-  with_two_places,
+  expect_settled, files_in, header, import_lines, nation_votes, page_file, text_of, version_file,
+  west_reports, with_two_places,
 }
 import ./interruptions { at_each_file_operation }
 
@@ -17,8 +17,7 @@ fn with_three_versions(scene: fn()) {
 }
 
 fn put_back(region: Str, version: Int) {
-  folder = folder_of(region)
-  write_file("{folder}/page.json", contents("{folder}/version-{version}.json"))
+  write_file(page_file(region), text_of(version_file(region, version)))
 }
 
 fn gone_back(title: Str, version: Int) -> CommandResult {
@@ -99,8 +98,8 @@ test "whatever is put back, a version that's kept never changes" with scenarios 
   version = each(0..3)
   import_count = each(0..3)
   with_three_versions(() => {
-    files = levels.map(level => "{folder_of(level.path)}/page.json")
-    originals = files.map(file => contents(file))
+    files = levels.map(level => page_file(level.path))
+    originals = files.map(file => text_of(file))
     for level in levels { put_back(level.path, version) }
     for at in 0..import_count { expect_versions_kept(() => correct_west(4 + at)) }
     for at, file in files { write_file(file, originals[at]) }
@@ -120,10 +119,10 @@ fn expect_versions_kept(command: fn() -> CommandResult) {
 
 test "a page isn't built on if another is kept under its number" with scenarios {
   with_three_versions(() => {
-    third = contents("site/nation/page.json")
+    third = text_of(page_file(""))
     put_back("", 2)
     for revision in [4, 5] { expect correct_west(revision).exit_code == 0 }
-    write_file("site/nation/page.json", third)
+    write_file(page_file(""), third)
     expect correct_west(6).exit_code == 3
 
     complaint = "the page of Nation isn't the version 3 that's kept\n"

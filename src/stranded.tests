@@ -3,8 +3,9 @@ import server/scenarios {
   CommandResult, kill, main_host, power_loss, remove_file, run_command, write_file,
 }
 import ./helpers {
-  abandon, contents, correction, expect_settled, files_in, folder_of, header, import_lines,
-  nation_votes, remove_tree, rival, west_reports, with_full_count, with_two_places,
+  abandon, correction, expect_settled, files_in, folder_of, header, import_lines, nation_votes,
+  page_file, remove_tree, rival, text_of, version_file, west_reports, with_full_count,
+  with_two_places,
 }
 import ./interruptions { at_each_file_operation }
 
@@ -133,14 +134,14 @@ fn with_stranded_places(scene: fn()) {
 type Damage = garbled | lost | put_back | other_candidates
 
 fn Damage.inflict(self, region: Str) {
-  file = "{folder_of(region)}/page.json"
-  page = contents(file)
+  file = page_file(region)
+  page = text_of(file)
   match self {
     :garbled => write_file(file, "\{")
     :lost => remove_file(file)
     :put_back => {
-      write_file("{folder_of(region)}/version-1.json", page)
-      write_file(file, contents("{folder_of(region)}/version-0.json"))
+      write_file(version_file(region, 1), page)
+      write_file(file, text_of(version_file(region, 0)))
     }
     :other_candidates => write_file(file, page.replace(`["Ada","Bo"]`, `["Bo","Ada"]`))
   }

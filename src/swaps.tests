@@ -4,8 +4,8 @@ import io
 import tasks
 import server/scenarios { CommandResult, main_host, run_command, wait, write_file }
 import ./helpers {
-  abandon, expect_settled, files_in, hold_lock, import_lines, names_in, nation_votes, remove_tree,
-  utah_entry, with_election,
+  abandon, expect_settled, files_in, folder_of, hold_lock, import_lines, names_in, nation_votes,
+  remove_tree, utah_entry, with_election,
 }
 import ./interruptions { at_each_file_operation }
 
@@ -28,7 +28,7 @@ fn link_site_to(target: Path) {
 // Runs `meanwhile` once North has its report, and before West has.
 fn expect_import_despite(meanwhile: concurrent fn()) {
   (_, imported, _) = tasks.all(
-    () => hold_lock("site/nation/regions/Utah/regions/Provo/regions/West"),
+    () => hold_lock(folder_of("Utah/Provo/West")),
     () => import_lines(two_reports),
     () => {
       wait(500ms)
@@ -63,7 +63,7 @@ test "an import follows a site that's moved, and makes nothing at its old path" 
   })
 }
 
-type Swap = relink | move_away | move_both | move_contents | remove_and_move
+type Swap = relink | move_away | move_both | move_parts | remove_and_move
 
 // Leaves what was the site at `first`, unless it's removed, and as a rule the other at `site`.
 fn Swap.carry_out(self) {
@@ -74,7 +74,7 @@ fn Swap.carry_out(self) {
       rename("site", "first")
       rename("other", "site")
     }
-    :move_contents => {
+    :move_parts => {
       main_host().run_function(() => io.make_folders("first"))
       for part in ["nation", "journal"] {
         rename("site/{part}", "first/{part}")
@@ -120,7 +120,7 @@ test "whenever its site is swapped, a command changes just one site, rightly" wi
       expect result.exit_code == 0 and nation_votes() == if imports { "15,97" } else { "5,7" }
       if swap != :remove_and_move { expect files_in("first") == first_files }
       return
-    } else if swap != :move_contents {
+    } else if swap != :move_parts {
       expect names_in("site") == other_names
     }
 
