@@ -1,22 +1,14 @@
 // The list of pending places.
 import server/scenarios { CommandResult, run_command }
-import ./helpers { import_lines, refusal, with_election, with_full_count, with_map }
+import ./helpers { import_lines, refusal, with_election, with_full_count }
 
 test "pending reads the versions that its page names, and keeps ties in the map's order"
     with scenarios {
-  map = """
-    state,town,place,electorate
-    Utah,Provo,West,150
-    Utah,Ogden,Zion,150
-    Ohio,Dayton,North,100
-    Utah,Provo,Annex,150
-    Utah,Ogden,Mill,0
-    Utah,Provo,East,1200
-    Utah,Ogden,Park,80
-
-    """
-  with_map(() => {
-    expect run_command("init site - -c Ada -c Bo", input: map).exit_code == 0
+  places: [Str] = [
+    "Utah,Provo,West,150", "Utah,Ogden,Zion,150", "Ohio,Dayton,North,100", "Utah,Provo,Annex,150",
+    "Utah,Ogden,Mill,0", "Utah,Provo,East,1200", "Utah,Ogden,Park,80",
+  ]
+  with_election(places, () => {
     expect import_lines([
       "Utah,Provo,West,2,withdrawn,,", "Utah,Ogden,Park,1,final,40,30",
     ]).exit_code == 0

@@ -1,6 +1,6 @@
 // The votes that are expected at a turnout.
 import server/scenarios { CommandResult, run_command, write_file }
-import ./helpers { import_lines, page_file, with_election, with_map }
+import ./helpers { import_lines, page_file, with_election }
 import ./regions { Region }
 import ./reports { Report, Status }
 import ./tallies { max_count }
@@ -50,24 +50,13 @@ test "a disputed place ends with the most that any content gives" {
   expect expected_at(three, 36) == 36
 }
 
-fn with_five_places(scene: fn()) {
-  map = """
-    state,town,place,electorate
-    Ohio,Dayton,North,100
-    Ohio,Dayton,South,200
-    Ohio,Akron,East,2002
-    Utah,Provo,West,150
-    Utah,Provo,Park,101
-
-    """
-  with_map(() => {
-    expect run_command("init site - -c Ada -c Bo", input: map).exit_code == 0
-    scene()
-  })
-}
+const five_places: [Str] = [
+  "Ohio,Dayton,North,100", "Ohio,Dayton,South,200", "Ohio,Akron,East,2002", "Utah,Provo,West,150",
+  "Utah,Provo,Park,101",
+]
 
 fn with_early_count(scene: fn()) {
-  with_five_places(() => {
+  with_election(five_places, () => {
     expect import_lines([
       "Ohio,Dayton,North,1,final,25,20", "Ohio,Dayton,South,1,partial,50,30",
       "Utah,Provo,West,1,partial,30,90", "Utah,Provo,Park,2,withdrawn,,",
@@ -151,7 +140,7 @@ test "each line of JSON ends with its page's expected votes" with scenarios {
 }
 
 test "a table has the expected votes of its disputed places" with scenarios {
-  with_five_places(() => {
+  with_election(five_places, () => {
     expect import_lines([
       "Ohio,Dayton,North,1,final,8,9", "Ohio,Dayton,North,1,partial,10,5",
       "Ohio,Dayton,South,1,final,150,10", "Ohio,Dayton,South,1,final,10,150",

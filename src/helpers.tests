@@ -5,33 +5,38 @@ import tasks
 import server/scenarios { CommandResult, main_host, read_file, run_command, write_file }
 import ./main
 
-const map = """
-  state,town,place,electorate
-  Ohio,Dayton,North,100
-  Ohio,Dayton,South,200
-  Ohio,Akron,East,50
-  Utah,Provo,West,150
+// These are lines of a map.
+const north = "Ohio,Dayton,North,100"
+const south = "Ohio,Dayton,South,200"
+const east = "Ohio,Akron,East,50"
+const west = "Utah,Provo,West,150"
+const four_places: [Str] = [north, south, east, west]
 
-  """
+fn sheet(columns: Str, lines: [Str]) -> Text {
+  "{columns}\n{lines.map(line => "{line}\n").join("")}"
+}
 
 pub const init_command = "init site map.csv -c Ada -c Bo"
 
-pub fn with_map(scene: fn()) {
+// The machine has these places in map.csv, and no election yet.
+pub fn with_map(places: [Str] = four_places, scene: fn()) {
+  map = sheet("state,town,place,electorate", places)
   scenarios.run(main.main, autostart: false, files: [("map.csv", map)], scene)
 }
 
-pub fn with_election(scene: fn()) {
-  with_map(() => {
+pub fn with_election(places: [Str] = four_places, scene: fn()) {
+  with_map(places, () => {
     expect run_command(init_command).exit_code == 0
     scene()
   })
 }
 
+// In that election, these give Ada a lead of 3.
+pub const two_reports: [Str] = ["Ohio,Dayton,North,1,final,7,2", "Utah,Provo,West,1,final,1,3"]
+
 // An election of three places, which have all sent a final revision 1. Ada leads by 90.
 pub fn with_full_count(scene: fn()) {
-  with_map(() => {
-    write_file("map.csv", map.replace("Ohio,Akron,East,50\n", ""))
-    expect run_command(init_command).exit_code == 0
+  with_election([north, south, west], () => {
     expect import_lines([
       "Ohio,Dayton,North,1,final,50,40", "Ohio,Dayton,South,1,final,150,10",
       "Utah,Provo,West,1,final,30,90",
@@ -47,13 +52,7 @@ pub const correction = "Ohio,Dayton,South,2,final,10,150"
 pub const rival = "Ohio,Dayton,South,1,final,10,150"
 
 // An election of North and West alone, where nobody has reported yet.
-pub fn with_two_places(scene: fn()) {
-  with_map(() => {
-    write_file("map.csv", map.replace("Ohio,Dayton,South,200\nOhio,Akron,East,50\n", ""))
-    expect run_command(init_command).exit_code == 0
-    scene()
-  })
-}
+pub fn with_two_places(scene: fn()) { with_election([north, west], scene) }
 
 // There the first of these gives Ada a secure lead, and the others give it to Bo.
 pub const west_reports: [Str] = [
@@ -79,7 +78,7 @@ pub fn nation_votes(site: Str = "site") -> Text {
 pub const header = "state,town,place,revision,status,Ada,Bo"
 
 pub fn import_lines(lines: [Str]) -> CommandResult {
-  run_command("import site -", input: "{header}\n{lines.map(line => "{line}\n").join("")}")
+  run_command("import site -", input: sheet(header, lines))
 }
 
 // Holds the lock on a region or a slot, as a slow importer would.

@@ -8,11 +8,9 @@ import server/scenarios {
 }
 import ./helpers {
   abandon, expect_settled, folder_of, header, hold_lock, import_lines, refusal, remove_tree,
-  utah_entry, with_election,
+  two_reports, utah_entry, with_election,
 }
 import ./interruptions { at_each_file_operation }
-
-const two_reports: [Str] = ["Ohio,Dayton,North,1,final,7,2", "Utah,Provo,West,1,final,1,3"]
 
 test "the next importer finishes an abandoned change, once" with scenarios {
   with_election(() => {

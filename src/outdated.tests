@@ -2,8 +2,8 @@
 import tasks
 import server/scenarios { CommandResult, run_command, wait }
 import ./helpers {
-  abandon, correction, folder_of, hold_lock, import_lines, nation_votes, utah_entry,
-  with_full_count, with_map,
+  abandon, correction, folder_of, hold_lock, import_lines, nation_votes, utah_entry, with_election,
+  with_full_count,
 }
 
 fn south(revision: Int) -> Text { "Ohio,Dayton,South,{revision},final,150,11" }
@@ -109,9 +109,7 @@ test "finishing an abandoned change names no place" with scenarios {
 
 test "an outdated place's name is escaped as a conflict's is" with scenarios {
   place = "a,b,c\u{202e}d"
-  with_map(() => {
-    map = "state,town,place,electorate\n{place},9\n"
-    expect run_command("init site - -c Ada -c Bo", input: map).exit_code == 0
+  with_election(["{place},9"], () => {
     expect import_lines(["{place},2,final,1,1"]).exit_code == 0
     (start, _) = import_lines(["{place},2,final,2,2"]).stderr.cut_text(" already has")
     expect not start.contains("\u{202e}")

@@ -5,11 +5,9 @@ import tasks
 import server/scenarios { CommandResult, main_host, run_command, wait, write_file }
 import ./helpers {
   abandon, expect_settled, files_in, folder_of, hold_lock, import_lines, names_in, nation_votes,
-  remove_tree, utah_entry, with_election,
+  remove_tree, two_reports, utah_entry, with_election,
 }
 import ./interruptions { at_each_file_operation }
-
-const two_reports: [Str] = ["Ohio,Dayton,North,1,final,90,10", "Utah,Provo,West,1,final,90,10"]
 
 // The other site lists Bo first, so it would take Ada's votes for his.
 const other_init = "init other map.csv -c Bo -c Ada"
@@ -48,7 +46,7 @@ test "an import finishes where it began if its link is switched" with scenarios 
     expect_import_despite(() => link_site_to("other"))
     expect files_in("other") == untouched
     link_site_to("first")
-    expect nation_votes() == "180,20"
+    expect nation_votes() == "8,5"
     expect_settled()
   })
 }
@@ -58,7 +56,7 @@ test "an import follows a site that's moved, and makes nothing at its old path" 
     expect_import_despite(() => rename("site", "first"))
     expect not exists("site")
     rename("first", "site")
-    expect nation_votes() == "180,20"
+    expect nation_votes() == "8,5"
     expect_settled()
   })
 }
@@ -117,7 +115,7 @@ test "whenever its site is swapped, a command changes just one site, rightly" wi
       expect not exists("site")
     } else if files_in("site") != other_files {
       // The swap came before the command looked at the site.
-      expect result.exit_code == 0 and nation_votes() == if imports { "15,97" } else { "5,7" }
+      expect result.exit_code == 0 and nation_votes() == if imports { "7,14" } else { "5,7" }
       if swap != :remove_and_move { expect files_in("first") == first_files }
       return
     } else if swap != :move_parts {
@@ -130,7 +128,7 @@ test "whenever its site is swapped, a command changes just one site, rightly" wi
       return
     }
 
-    finished = if imports { "91,13" } else { "1,3" }
+    finished = if imports { "8,5" } else { "1,3" }
     if result.exit_code == 0 {
       expect nation_votes("first") == finished
     } else {
@@ -161,7 +159,7 @@ test "whenever an election is started over, it gets no reports meant for the las
     // It's refused once the reports are in the journal.
     if started?.exit_code != 0 { return }
     expect run_command("recover site") == CommandResult {}
-    expect nation_votes() == "0,0" or (imported.exit_code == 0 and nation_votes() == "10,90")
+    expect nation_votes() == "0,0" or (imported.exit_code == 0 and nation_votes() == "2,7")
     expect_settled()
   })
 }
