@@ -3,6 +3,7 @@ import server/scenarios { CommandResult, remove_file, run_command, wait, write_f
 import ./helpers {
   folder_of, hold_lock, import_lines, page_file, text_of, version_file, with_election,
 }
+import ./tampering { Damage, replace_in }
 
 const provo = "Utah/Provo"
 const west = "Utah/Provo/West"
@@ -59,7 +60,7 @@ test "a page that leaves out a child is found" with scenarios {
 
 test "a page that adds up, but not to what it names, is found" with scenarios {
   with_corrected_report(() => {
-    write_file(version_file(provo, 1), text_of(version_file(provo, 1)).replace("[7,2]", "[8,1]"))
+    replace_in(version_file(provo, 1), "[7,2]", "[8,1]")
     expect_fault("version 1 of Utah/Provo doesn't match version 1 of West")
 
     shown = run_command("show site --version 1 --depth 2")
@@ -70,8 +71,7 @@ test "a page that adds up, but not to what it names, is found" with scenarios {
 
 test "a revision that went back or stood still is found" with scenarios {
   with_corrected_report(() => {
-    file = page_file(west)
-    write_file(file, text_of(file).replace(`"revision":2`, `"revision":` + each("0", "1")))
+    replace_in(page_file(west), `"revision":2`, `"revision":` + each("0", "1"))
     expect_fault("version 2 of Utah/Provo/West has no higher revision than the version before it")
   })
 }
@@ -100,8 +100,7 @@ test "a lost or misplaced version is found" with scenarios {
 
 test "a page that gives its votes to other candidates is found" with scenarios {
   with_corrected_report(() => {
-    file = page_file(provo)
-    write_file(file, text_of(file).replace(`["Ada","Bo"]`, `["Bo","Ada"]`))
+    Damage.other_candidates.inflict(provo)
     expect_fault("version 2 of Utah/Provo doesn't have the nation's candidates")
 
     shown = run_command("show site --depth 2")
@@ -164,24 +163,21 @@ test "a content that's dropped, altered, moved or doubled is found" with scenari
     ["2,7", "3,3", "4,4", "5,4"],
   )
   with_dispute(() => {
-    file = page_file(west)
-    write_file(file, text_of(file).replace(rivals_json(west_rivals), rivals_json(rivals)))
+    replace_in(page_file(west), rivals_json(west_rivals), rivals_json(rivals))
     expect_fault("version 4 of Utah/Provo/West has no higher revision than the version before it")
   })
 }
 
 test "a first content that's altered is found" with scenarios {
   with_dispute(() => {
-    file = page_file(west)
-    write_file(file, text_of(file).replace("[7,2]", "[6,2]"))
+    replace_in(page_file(west), "[7,2]", "[6,2]")
     expect_fault("version 4 of Utah/Provo/West has no higher revision than the version before it")
   })
 }
 
 test "a higher revision that doesn't settle the dispute is found" with scenarios {
   with_dispute(() => {
-    file = page_file(west)
-    write_file(file, text_of(file).replace(`"revision":1`, `"revision":2`))
+    replace_in(page_file(west), `"revision":1`, `"revision":2`)
     expect_fault("version 4 of Utah/Provo/West is disputed as soon as its revision begins")
   })
 }
@@ -202,8 +198,7 @@ test "a disputed page that breaks the rules for counting is never shown" with sc
     (",{rivals_json(west_rivals)}", ""),
   )
   with_dispute(() => {
-    file = page_file(west)
-    write_file(file, text_of(file).replace(sound, damaged))
+    replace_in(page_file(west), sound, damaged)
     result = run_command(each("audit site", "show site Utah/Provo/West"))
     expect result.exit_code == 3 and result.stdout == ""
     expect result.stderr.starts_with("totals: a page of Utah/Provo/West is damaged: ")
@@ -225,7 +220,7 @@ test "a parent's count of disputes has to match its rows, and they their childre
 test "a dispute that's counted where there's none is found" with scenarios {
   file = version_file(west, each(0, 1))
   with_dispute(() => {
-    write_file(file, text_of(file).replace(`]},"rows"`, `],"disputed":1},"rows"`))
+    replace_in(file, `]},"rows"`, `],"disputed":1},"rows"`)
     result = run_command("audit site")
     expect result.exit_code == 3
     expect result.stderr.starts_with("totals: a page of Utah/Provo/West is damaged: ")

@@ -1,21 +1,17 @@
 // Sites whose files aren't as this program left them.
-import server/scenarios { CommandResult, read_file, remove_file, run_command, write_file }
+import server/scenarios { CommandResult, read_file, run_command, write_file }
 import ./helpers {
   abandon, folder_of, import_lines, nation_votes, page_file, remove_tree, text_of, utah_entry,
   version_file, with_election,
 }
-
-fn edit_file(file: Str, change: fn(Str) -> Text) { write_file(file, change(text_of(file))) }
+import ./tampering { Damage, replace_in }
 
 test "a page with no next version is damaged, and holds no other import up" with scenarios {
   region = each("Utah", "Utah/Provo/West")
   with_election(() => {
     // The version that its parent names is still there, so nothing else is found first.
     write_file(version_file(region, 0), text_of(page_file(region)))
-    edit_file(
-      page_file(region),
-      page => page.replace(`"version":0,"cand`, `"version":9223372036854775807,"cand`),
-    )
+    replace_in(page_file(region), `"version":0,"cand`, `"version":9223372036854775807,"cand`)
     abandon("0", utah_entry)
     imported = import_lines(["Ohio,Dayton,North,1,final,7,2"])
     expect imported.exit_code == 0
@@ -35,18 +31,6 @@ test "a town whose folder is lost is damage, and not a mistake in the input" wit
     expect import_lines(["Utah,Provo,West,1,final,7,2"]) == lost
     expect run_command("show site Utah/Provo") == lost
   })
-}
-
-type Damage = garbled | lost_page | lost_folder | gone_back
-
-fn Damage.inflict(self, region: Str) {
-  file = page_file(region)
-  match self {
-    :garbled => write_file(file, "\{")
-    :lost_page => remove_file(file)
-    :lost_folder => remove_tree(folder_of(region))
-    :gone_back => go_back_one_version(region)
-  }
 }
 
 fn mark_waiting(region: Str) {
@@ -83,7 +67,9 @@ test "damage fails just the imports that have to pass it, as damage" with scenar
       expect nation_votes() == "21,0"
     }
 
-    expect run_command("show site {region}").exit_code == if damage == :gone_back { 0 } else { 3 }
+    // The page that `show` starts from isn't checked against its parent.
+    is_sound_alone = damage is :one_version_back | :other_candidates
+    expect run_command("show site {region}").exit_code == if is_sound_alone { 0 } else { 3 }
     expect run_command("show site --depth 3").exit_code == 3
     for depth in [0, 3] {
       expect run_command("show site --turnout 60 --depth {depth}")
@@ -102,7 +88,7 @@ test "an import doesn't build on a page that has gone back" with scenarios {
   revisions: List<Int> = each([6], [1, 2])
   with_election(() => {
     expect import_lines([line_for(north, 5)]).exit_code == 0
-    go_back_one_version(north)
+    Damage.one_version_back.inflict(north)
     lines = revisions.map(revision => line_for(north, revision))
     expect import_lines(lines.map(line => line[..])) == CommandResult {
       exit_code: 3,
@@ -111,13 +97,6 @@ test "an import doesn't build on a page that has gone back" with scenarios {
 
     expect nation_votes() == "5,0"
   })
-}
-
-// As if the region's page had been restored from a backup, and its parent's hadn't.
-fn go_back_one_version(region: Str) {
-  var version = 0
-  while read_file(version_file(region, version + 1)) is not none { version += 1 }
-  write_file(page_file(region), text_of(version_file(region, version)))
 }
 
 test "recovery changes no page if the change has to pass a damaged one" with scenarios {

@@ -2,10 +2,11 @@
 import io
 import server/scenarios { CommandResult, kill, main_host, run_command, write_file }
 import ./helpers {
-  expect_settled, files_in, header, import_lines, nation_votes, page_file, text_of, version_file,
-  west_reports, with_two_places,
+  expect_settled, files_in, header, import_lines, nation_votes, page_file, text_of, west_reports,
+  with_two_places,
 }
 import ./interruptions { at_each_file_operation }
+import ./tampering { put_back }
 
 const north_report = "Ohio,Dayton,North,1,partial,50,40"
 
@@ -14,10 +15,6 @@ fn with_three_versions(scene: fn()) {
     for line in west_reports { expect import_lines([line]).exit_code == 0 }
     scene()
   })
-}
-
-fn put_back(region: Str, version: Int) {
-  write_file(page_file(region), text_of(version_file(region, version)))
 }
 
 fn gone_back(title: Str, version: Int) -> CommandResult {

@@ -4,10 +4,10 @@ import server/scenarios {
 }
 import ./helpers {
   abandon, correction, expect_settled, files_in, folder_of, header, import_lines, nation_votes,
-  page_file, remove_tree, rival, text_of, version_file, west_reports, with_full_count,
-  with_two_places,
+  remove_tree, rival, west_reports, with_full_count, with_two_places,
 }
 import ./interruptions { at_each_file_operation }
+import ./tampering { Damage }
 
 // Gives the region the files of its own that it has in `backup`, and leaves its children alone.
 fn restore(region: Str, backup: Map<Text, Text>) {
@@ -131,26 +131,12 @@ fn with_stranded_places(scene: fn()) {
   })
 }
 
-type Damage = garbled | lost | put_back | other_candidates
-
-fn Damage.inflict(self, region: Str) {
-  file = page_file(region)
-  page = text_of(file)
-  match self {
-    :garbled => write_file(file, "\{")
-    :lost => remove_file(file)
-    :put_back => {
-      write_file(version_file(region, 1), page)
-      write_file(file, text_of(version_file(region, 0)))
-    }
-    :other_candidates => write_file(file, page.replace(`["Ada","Bo"]`, `["Bo","Ada"]`))
-  }
-}
-
 test "a stranded change climbs just when it needn't pass a damaged page" with scenarios {
   set_time_limit(10m)
   run_as_written()
-  damage = each(Damage.all)
+
+  // No parent names a stranded version, so nothing would show that its place had lost it.
+  damage = each(Damage.all.filter(kind => kind != :one_version_back))
   (region, votes) = each(
     ("Ohio/Dayton/North", "90,281"),
     ("Ohio/Dayton/South", "230,141"),
@@ -164,7 +150,8 @@ test "a stranded change climbs just when it needn't pass a damaged page" with sc
     recovered = run_command("recover site")
     expect recovered.exit_code == 3 and recovered.stdout == ""
     expect recovered.stderr.lines().size == 1
-    expect recovered.stderr.contains(if damage == :lost { folder_of(region) } else { region })
+    is_lost = damage is :lost_page | :lost_folder
+    expect recovered.stderr.contains(if is_lost { folder_of(region) } else { region })
     expect nation_votes() == votes
   })
 }

@@ -145,7 +145,7 @@ test "whenever its site is swapped, a command changes just one site, rightly" wi
 test "whenever an election is started over, it gets no reports meant for the last" with scenarios {
   set_time_limit(10m)
   run_as_written()
-  removed = each("site", "site/nation")
+  removed = each<Text>("site", folder_of(""))
   with_election(() => {
     (imported, started) = at_each_file_operation(
       1m,
