@@ -261,3 +261,111 @@ test "an old page still leads to the versions that it named" with scenarios {
     expect run_command("show site --version 3") == refusal("Nation is only at version 2")
   })
 }
+
+// Each CSV has its columns in an order of its own, one has CR LF, and a name needs quotes.
+fn with_untidy_sheets(scene: fn()) {
+  map = """
+    electorate,place,town,state
+    100,North,Dayton,Ohio
+    150,West,Provo,Utah
+    2000,"St. Mary's, Ward 3",Dayton,Ohio
+    50,East,Akron,Ohio
+
+    """
+  columns = "Ada,Bo,Cy,status,revision,state,town,place\r\n"
+  too_many = "10,20,30,final,7,Ohio,Dayton,North\r\n20,20,11,final,1,Ohio,Akron,East\r\n"
+  reports = """
+    70,20,5,final,1,Ohio,Dayton,North
+    200,1500,100,partial,1,Ohio,Dayton,"St. Mary's, Ward 3"
+    30,10,0,final,1,Ohio,Akron,East
+    10,30,2,final,1,Ohio,Akron,East
+    3,1,2,final,1,Utah,Provo,West
+    ,,,withdrawn,2,Utah,Provo,West
+
+    """
+  with_map(() => {
+    write_file("map.csv", map)
+    expect run_command("init site map.csv -c Bo -c Cy -c Ada")
+      == CommandResult { stdout: "4 polling places\n" }
+    expect run_command("import site -", input: columns + too_many)
+      == refusal("line 3: Ohio/Akron/East has only 50 voters")
+    expect run_command("import site -", input: columns + reports.replace("\n", "\r\n"))
+      == CommandResult {
+        exit_code: 4,
+        stdout: "5 applied, 0 repeated, 0 outdated, 1 conflicting\n",
+        stderr: "totals: Ohio/Akron/East already has a different revision 1\n",
+      }
+
+    scene()
+  })
+}
+
+test "each table is followed by those below it, in the map's order" with scenarios {
+  with_untidy_sheets(() => {
+    expect run_command("show site Ohio --depth 2") == CommandResult {
+      stdout: """
+        Ohio, version 1
+                Version     Bo   Cy  Ada  Outstanding  Electorate
+        Dayton        1  1,520  105  270          200       2,100
+        Akron         1     10    0   10           22          50
+        Total            1,530  105  280          222       2,150
+        Bo leads by 1,250, with 222 outstanding. The lead is secure.
+        1 place is disputed.
+
+        Ohio/Dayton, version 1
+                            Version     Bo   Cy  Ada  Outstanding  Electorate
+        North                     1     20    5   70            0         100
+        St. Mary's, Ward 3        1  1,500  100  200          200       2,000
+        Total                        1,520  105  270          200       2,100
+        Bo leads by 1,250, with 200 outstanding. The lead is secure.
+
+        Ohio/Dayton/North, version 1: revision 1, final
+               Version  Bo  Cy  Ada  Outstanding  Electorate
+        Total           20   5   70            0         100
+        Ada leads by 50, with 0 outstanding. The lead is secure.
+
+        Ohio/Dayton/St. Mary's, Ward 3, version 1: revision 1, partial
+               Version     Bo   Cy  Ada  Outstanding  Electorate
+        Total           1,500  100  200          200       2,000
+        Bo leads by 1,300, with 200 outstanding. The lead is secure.
+
+        Ohio/Akron, version 1
+               Version  Bo  Cy  Ada  Outstanding  Electorate
+        East         2  10   0   10           22          50
+        Total           10   0   10           22          50
+        Nobody leads, with 22 outstanding.
+        1 place is disputed.
+
+        Ohio/Akron/East, version 2: revision 1, disputed
+               Version  Bo  Cy  Ada  Outstanding  Electorate
+        Total           10   0   10           22          50
+        Nobody leads, with 22 outstanding.
+        1 place is disputed.
+
+        """,
+    }
+  })
+}
+
+test "lines of JSON follow each other with no gap" with scenarios {
+  total = `"candidates":["Bo","Cy","Ada"],`
+    + `"total":{"electorate":50,"outstanding":22,"votes":[10,0,10],"disputed":1},`
+  town = `{"region":{"names":["Ohio","Akron"]},"version":1,`
+    + total
+    + `"rows":{"East":{"version":2,`
+    + `"tally":{"electorate":50,"outstanding":22,"votes":[10,0,10],"disputed":1}}},"lead":null}`
+  place = `{"region":{"names":["Ohio","Akron","East"]},"version":2,`
+    + total
+    + `"rows":{},"report":{"revision":1,"status":"final","votes":[10,0,30]},`
+    + `"rivals":[{"revision":1,"status":"final","votes":[30,2,10]}],"lead":null}`
+  with_untidy_sheets(() => {
+    expect run_command("show site Ohio/Akron --depth 1 --json")
+      == CommandResult { stdout: "{town}\n{place}\n" }
+  })
+}
+
+test "a report and its withdrawal in one file make one version of their state" with scenarios {
+  with_untidy_sheets(() => {
+    expect run_command("show site Utah --version 2") == refusal("Utah is only at version 1")
+  })
+}

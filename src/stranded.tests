@@ -4,7 +4,7 @@ import server/scenarios {
 }
 import ./helpers {
   abandon, correction, expect_settled, files_in, folder_of, header, import_lines, nation_votes,
-  remove_tree, rival, west_reports, with_full_count, with_two_places,
+  page_file, remove_tree, rival, west_reports, with_full_count, with_two_places,
 }
 import ./interruptions { at_each_file_operation }
 import ./tampering { Damage }
@@ -153,6 +153,57 @@ test "a stranded change climbs just when it needn't pass a damaged page" with sc
     is_lost = damage is :lost_page | :lost_folder
     expect recovered.stderr.contains(if is_lost { folder_of(region) } else { region })
     expect nation_votes() == votes
+  })
+}
+
+test "recover names a place that's cut short, and carries another state's correction"
+    with scenarios {
+  with_two_places(() => {
+    expect import_lines([west_reports[0]]).exit_code == 0
+    backup = files_in("site")
+    expect import_lines([west_reports[1]]).exit_code == 0
+    for parent in parents { restore(parent, backup) }
+    remove_tree("site/journal")
+    write_file(page_file("Ohio/Dayton/North"), `{"region":`)
+
+    recovered = run_command("recover site")
+    expect recovered.exit_code == 3 and recovered.stdout == ""
+    expect recovered.stderr.starts_with("totals: a page of Ohio/Dayton/North is damaged: ")
+    expect run_command("show site --depth 2") == CommandResult {
+      stdout: """
+        Nation, version 2
+               Version  Ada   Bo  Outstanding  Electorate
+        Ohio         0    0    0          100         100
+        Utah         2   10  140            0         150
+        Total            10  140          100         250
+        Bo leads by 130, with 100 outstanding. The lead is secure.
+
+        Ohio, version 0
+                Version  Ada  Bo  Outstanding  Electorate
+        Dayton        0    0   0          100         100
+        Total              0   0          100         100
+        Nobody leads, with 100 outstanding.
+
+        Ohio/Dayton, version 0
+               Version  Ada  Bo  Outstanding  Electorate
+        North        0    0   0          100         100
+        Total             0   0          100         100
+        Nobody leads, with 100 outstanding.
+
+        Utah, version 2
+               Version  Ada   Bo  Outstanding  Electorate
+        Provo        2   10  140            0         150
+        Total            10  140            0         150
+        Bo leads by 130, with 0 outstanding. The lead is secure.
+
+        Utah/Provo, version 2
+               Version  Ada   Bo  Outstanding  Electorate
+        West         2   10  140            0         150
+        Total            10  140            0         150
+        Bo leads by 130, with 0 outstanding. The lead is secure.
+
+        """,
+    }
   })
 }
 
