@@ -53,7 +53,7 @@ fn named_places(site: Site, take page: Page) -> List<Page> {
   if page.region.is_place() { return [page] }
 
   var places = List<Page>()
-  for name, row in page.rows {
+  for name, _ in page.rows {
     invariant places.sum(place => place.total.outstanding)
         + _rest.entry_list().sum(each => each.value.tally.outstanding)
       == page.total.outstanding
@@ -61,8 +61,7 @@ fn named_places(site: Site, take page: Page) -> List<Page> {
         + _rest.entry_list().sum(each => each.value.tally.disputed)
       == page.total.disputed
 
-    child = site.named_page(page.region.child(name), row, page.candidates)
-    places.append(named_places(site, child))
+    places.append(named_places(site, site.child(page, name).named))
   }
 
   places

@@ -118,7 +118,7 @@ fn catch_up_below(site: Site, page: Page, on_fault: fn(Str)) -> Bool {
   var climbing = Set<Name>()
   for name, row in page.rows {
     {
-      child = latest_child(site, page, name, row)
+      child = latest_child(site, page, name)
       if catch_up_below(site, child, on_fault) or child.version > row.version { climbing.add(name) }
     } catch failure {
       match failure {
@@ -134,14 +134,12 @@ fn catch_up_below(site: Site, page: Page, on_fault: fn(Str)) -> Bool {
 }
 
 // Like an import, recovery mustn't build on a page that has gone back behind its parent's row.
-fn latest_child(site: Site, parent: Page, name: Name, row: Row) -> Page {
-  require not parent.region.is_place()
+fn latest_child(site: Site, parent: Page, name: Name) -> Page {
+  require parent.rows.has(name)
 
-  region = parent.region.child(name)
-  _ = site.named_page(region, row, parent.candidates)
-  child = site.latest(region)
+  child = site.child(parent, name).latest
   if child.candidates != parent.candidates or not parent.can_take(name, child.row()) {
-    fail Damaged { message: "the page of {region.title()} doesn't fit its parent's" }
+    fail Damaged { message: "the page of {child.region.title()} doesn't fit its parent's" }
   }
 
   child

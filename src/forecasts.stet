@@ -38,15 +38,14 @@ pub fn forecast(site: Site, take page: Page, turnout: Turnout) -> Forecast {
   }
 
   var children = List<Forecast>()
-  for name, row in page.rows {
+  for name, _ in page.rows {
     invariant children.size + _rest.entry_list().size == page.rows.size
     invariant every at, done in children { is_named_by(page, at, done.page) }
     invariant children.sum(done => done.expected)
         + _rest.entry_list().sum(each => each.value.tally.outstanding)
       <= page.total.outstanding
 
-    child = site.named_page(page.region.child(name), row, page.candidates)
-    children.push(forecast(site, child, turnout))
+    children.push(forecast(site, site.child(page, name).named, turnout))
   }
 
   Forecast { page, turnout, expected: add_up(children.map(child => child.expected)), children }

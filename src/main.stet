@@ -335,9 +335,8 @@ fn show(site: Site, region: Text?, options: Show) -> u8 {
 fn each_named_page(site: Site, page: Page, depth: Depth, visit: fn(Page) fails io.Error) {
   visit(page)
   if depth == 0 { return }
-  for name, row in page.rows {
-    child = site.named_page(page.region.child(name), row, page.candidates)
-    each_named_page(site, child, depth - 1, visit)
+  for name, _ in page.rows {
+    each_named_page(site, site.child(page, name).named, depth - 1, visit)
   }
 }
 

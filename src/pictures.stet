@@ -25,7 +25,7 @@ fn Picture.read_down_to(edit self, region: Region) {
   (parent, name) = region.parent_and_name() else return
   @read_down_to(parent)
   above = @pages.get(parent) else return
-  row = above.rows.get(name) else return
-  page = @site.named_page(region, row, above.candidates)
+  if not above.rows.has(name) { return }
+  page = @site.child(above, name).named
   @pages[region] = page
 }

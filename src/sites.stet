@@ -134,23 +134,31 @@ pub fn Site.version_of(self, latest: Page, version: Version) -> Page? {
   page
 }
 
-// Returns the child's page that a parent's row came from, however far the child has moved on.
-pub fn Site.named_page(self, child: Region, row: Row, candidates: [Name]) -> Page {
+// A child's page that its parent's row came from, and its latest, however far that has moved on.
+pub data Child { named: Page, latest: Page }
+
+// Steps down from a page to one of its rows. Fails if the child has no version that matches it.
+pub fn Site.child(self, parent: Page, name: Name) -> Child {
+  require parent.rows.has(name)
   claim if succeeds {
-    result.region == child
-      and result.version == row.version
-      and result.total == row.tally
-      and result.candidates == candidates
+    result.named.region == parent.region.child(name)
+      and result.named.candidates == parent.candidates
+      and parent.rows.get(name) is some(row)
+      and result.named.version == row.version
+      and result.named.total == row.tally
   }
 
-  if @version_of(@latest(child), row.version) is some(page)
-      and page.total == row.tally
-      and page.candidates == candidates {
-    return page
+  region = parent.region.child(name)
+  row = parent.rows[name]
+  latest = @latest(region)
+  if @version_of(latest, row.version) is some(named)
+      and named.total == row.tally
+      and named.candidates == parent.candidates {
+    return Child { named, latest }
   }
 
   fail Damaged {
-    message: "{child.title()} has no version {row.version} that matches its parent's row",
+    message: "{region.title()} has no version {row.version} that matches its parent's row",
   }
 }
 
