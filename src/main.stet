@@ -9,13 +9,14 @@ import ./backlogs
 import ./changes { Change }
 import ./climbs
 import ./failures { Damaged, Refused }
-import ./forecasts { Forecast, Turnout }
+import ./forecasts { Turnout }
 import ./journal
 import ./maps
 import ./outdated
 import ./pages { Page, Version }
 import ./regions { Name, Region, is_printable, name_rule, nation }
 import ./reports { Outcome }
+import ./sections { Depth, Section }
 import ./sites { Site }
 import ./views
 
@@ -95,8 +96,6 @@ data Show {
 data Pending {
   version: Version?,  // list them as of this version, and not the latest
 }
-
-type Depth = Int where it >= 0
 
 Command is cli.Cli { import_reports as "import" }
 Init is cli.Cli { candidates as "-c --candidate NAME" }
@@ -316,42 +315,25 @@ fn show(site: Site, region: Text?, options: Show) -> u8 {
   // This rules out locks too, so a reader never waits for an importer.
   claim never uses files except [files.read]
 
-  top = chosen_page(site, region, options.version)
+  page = chosen_page(site, region, options.version)
   if options.turnout is some(turnout) {
-    print_forecast(forecasts.forecast(site, top, turnout), options)
-    return 0
+    forecast = forecasts.forecast(site, page, turnout)
+    print_sections(site, :forecast(forecast), options)
+  } else {
+    print_sections(site, :plain(page), options)
   }
-
-  io.with_stdout(add => each_named_page(site, top, options.depth, page => {
-    if options.json { return add(views.json_line(page)) }
-    if page.region != top.region { add("\n") }
-    add(views.table_text(page))
-  }))
 
   0
 }
 
-// Following the named versions gives one consistent picture, however many importers are at work.
-fn each_named_page(site: Site, page: Page, depth: Depth, visit: fn(Page) fails io.Error) {
-  visit(page)
-  if depth == 0 { return }
-  for name, _ in page.rows {
-    each_named_page(site, site.child(page, name).named, depth - 1, visit)
-  }
-}
-
-fn print_forecast(top: Forecast, options: Show) {
-  io.with_stdout(add => each_forecast(top, options.depth, forecast => {
-    if options.json { return add(views.forecast_json_line(forecast)) }
-    if forecast.page.region != top.page.region { add("\n") }
-    add(views.forecast_table_text(forecast))
+fn print_sections(site: Site, top: Section, options: Show) {
+  var gap: Str = ""  // Tables have a blank line between them.
+  io.with_stdout(add => top.each_down_to(site, options.depth, section => {
+    if options.json { return add(section.json_line()) }
+    add(gap)
+    add(section.table_text())
+    gap = "\n"
   }))
-}
-
-fn each_forecast(forecast: Forecast, depth: Depth, visit: fn(Forecast) fails io.Error) {
-  visit(forecast)
-  if depth == 0 { return }
-  for child in forecast.children { each_forecast(child, depth - 1, visit) }
 }
 
 fn pending(site: Site, region: Text?, options: Pending) -> u8 {
