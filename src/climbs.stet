@@ -2,9 +2,8 @@
 //
 // An importer holds one region's lock at a time, so importers can't deadlock. Every step is safe to
 // repeat, since a page only ever takes what's newer than it has.
-import io
 import ./changes { Change }
-import ./failures { Damaged }
+import ./failures { Damaged, or_broken }
 import ./pages { Page, Row, contents_of }
 import ./regions { Name, Region, nation }
 import ./reports { Outcome, Report }
@@ -116,21 +115,26 @@ pub fn catch_up(site: Site, on_fault: fn(Str)) {
 // Returns whether anything was climbing below this page, which may have a newer version by then.
 fn catch_up_below(site: Site, page: Page, on_fault: fn(Str)) -> Bool {
   var climbing = Set<Name>()
-  for name, row in page.rows {
-    {
-      child = latest_child(site, page, name)
-      if catch_up_below(site, child, on_fault) or child.version > row.version { climbing.add(name) }
-    } catch failure {
-      match failure {
-        Damaged(e) => on_fault(e.message)
-        io.Error(e) => on_fault(e.unquoted())
-      }
-    }
+  for name, _ in page.rows {
+    if catch_up_child(site, page, name, on_fault) { climbing.add(name) }
   }
 
   if climbing.is_empty() { return false }
   absorb(site, page.region, climbing)
   true
+}
+
+// Returns whether the child is ahead of its parent's row, once it has caught up itself.
+fn catch_up_child(site: Site, parent: Page, name: Name, on_fault: fn(Str)) -> Bool {
+  require parent.rows.has(name)
+
+  or_broken(() => {
+    child = latest_child(site, parent, name)
+    catch_up_below(site, child, on_fault) or child.version > parent.rows[name].version
+  }) catch e {
+    on_fault(e.message)
+    false
+  }
 }
 
 // Like an import, recovery mustn't build on a page that has gone back behind its parent's row.

@@ -8,7 +8,7 @@ import ./audits
 import ./backlogs
 import ./changes { Change }
 import ./climbs
-import ./failures { Damaged, Refused }
+import ./failures { Broken, Refused, or_broken }
 import ./forecasts { Turnout }
 import ./journal
 import ./maps
@@ -108,11 +108,10 @@ const exit_conflict: u8 = 4
 
 pub fn main() -> u8 {
   command = cli.read<Command>("totals") catch e { return cli.report(e) }
-  run(command) catch failure {
+  or_broken(() => run(command)) catch failure {
     match failure {
       Refused(e) => report(exit_refused, e.message)
-      Damaged(e) => report(exit_broken, e.message)
-      io.Error(e) => report(exit_broken, e.unquoted())
+      Broken(e) => report(exit_broken, e.message)
     }
   }
 }
@@ -208,8 +207,8 @@ fn import_reports(site: Site, reports: cli.FileOrDash) -> u8 {
 fn recover(site: Site) -> u8 {
   // The first pass doesn't wait, so that a dead importer's change isn't held up behind a slow
   // one's.
-  var exit_code = finish_abandoned(site, waits: [0s, forever]) catch e {
-    report(exit_broken, e.unquoted())
+  var exit_code = or_broken(() => finish_abandoned(site, waits: [0s, forever])) catch e {
+    report(exit_broken, e.message)
   }
 
   // This comes last, so that a change in the journal still climbs whole, in one version a region.
@@ -228,14 +227,9 @@ fn finish_abandoned(site: Site, waits: [Duration]) -> u8 {
   for wait in waits {
     for slot in journal.slots(site.top) {
       if failed_slots.has(slot) { continue }
-      code = finish_slot(site, slot, wait) catch failure {
-        reason = match failure {
-          Damaged(e) => e.message
-          io.Error(e) => e.unquoted()
-        }
-
+      code = or_broken(() => finish_slot(site, slot, wait)) catch e {
         failed_slots.add(slot)
-        report(exit_broken, "can't finish the change in journal/{slot}: {reason}")
+        report(exit_broken, "can't finish the change in journal/{slot}: {e.message}")
       }
 
       exit_code = worse(exit_code, code)
