@@ -3,25 +3,26 @@ must only panic explicitly
 
 import cli
 import io
-import system
 import ./audits
 import ./backlogs
-import ./changes { Change }
+import ./changes
 import ./climbs
 import ./failures { Broken, Refused, or_broken }
 import ./forecasts { Turnout }
 import ./journal
 import ./maps
+import ./notices {
+  conflict_code, exit_broken, exit_refused, report, report_conflicts, report_outdated, summary,
+}
 import ./outdated
 import ./pages { Page, Version }
+import ./recovery
 import ./regions { Name, Region, is_printable, name_rule, nation }
-import ./reports { Outcome }
 import ./sections { Depth, Section }
 import ./sites { Site }
 import ./views
 
-// Only these functions change files, and a page is only published for a change in the journal, or
-// one that's climbing already.
+// Any code may read files, but only the functions that follow `files.read` here may change them.
 claim never uses files except [
   files.read,
   sites.create,
@@ -35,6 +36,7 @@ claim never uses files except [
   journal.Entry.discard,
 ]
 
+// A page is only published for a change that's in the journal, or one that's climbing already.
 claim never uses sites.Turn.publish except [journal.Entry.carry, climbs.catch_up]
 
 // A path may come to lead to another site, so a site's files are only reached through a folder that
@@ -63,7 +65,7 @@ claim never uses files except [
 
 // An entry stays in the journal until it has been carried and its conflicts have been reported, so
 // that a death loses neither.
-claim before journal.Entry.discard(entry) inside import_reports, finish_slot {
+claim before journal.Entry.discard(entry) inside import_reports, recovery.finish_slot {
   any journal.Entry.carry(carried) returned outcomes {
     identical(carried, entry) and report_conflicts(entry.changes, outcomes) returned _
   }
@@ -102,10 +104,6 @@ Init is cli.Cli { candidates as "-c --candidate NAME" }
 Show is cli.Cli { turnout as "--turnout P" }
 Pending is cli.Cli
 
-const exit_refused: u8 = 1
-const exit_broken: u8 = 3
-const exit_conflict: u8 = 4
-
 pub fn main() -> u8 {
   command = cli.read<Command>("totals") catch e { return cli.report(e) }
   or_broken(() => run(command)) catch failure {
@@ -114,10 +112,6 @@ pub fn main() -> u8 {
       Broken(e) => report(exit_broken, e.message)
     }
   }
-}
-
-fn report(exit_code: u8, message: Str) -> u8 {
-  io.report(exit_code, "totals: {system.unquoted_line(message)}")
 }
 
 // Unlike Console.print, this fails if the line is lost.
@@ -131,7 +125,7 @@ fn run(command: Command) -> u8 {
   match command {
     :init(site, map, options) => init(site.path(), map, options)
     :import_reports(site, reports) => import_reports(Site.open_to_edit(site.path()), reports)
-    :recover(site) => recover(Site.open_to_edit(site.path()))
+    :recover(site) => recovery.recover(Site.open_to_edit(site.path()))
     :show(site, region, options) => show(Site.open_to_read(site.path()), region, options)
     :pending(site, region, options) => pending(Site.open_to_read(site.path()), region, options)
     :audit(site) => audit(Site.open_to_read(site.path()))
@@ -194,7 +188,7 @@ fn import_reports(site: Site, reports: cli.FileOrDash) -> u8 {
   batch = changes.read(site, read_input(reports.path()))
 
   // Trouble with someone else's change is reported, but it doesn't stop or fail this one.
-  _ = finish_abandoned(site, waits: [0s])
+  _ = recovery.finish_abandoned(site, waits: [0s])
   entry = journal.record(site, batch)
   outcomes = entry.carry()
   exit_code = report_conflicts(batch, outcomes)
@@ -202,107 +196,6 @@ fn import_reports(site: Site, reports: cli.FileOrDash) -> u8 {
   report_outdated(batch, outcomes)
   print(summary(outcomes))
   exit_code
-}
-
-fn recover(site: Site) -> u8 {
-  // The first pass doesn't wait, so that a dead importer's change isn't held up behind a slow
-  // one's.
-  var exit_code = or_broken(() => finish_abandoned(site, waits: [0s, forever])) catch e {
-    report(exit_broken, e.message)
-  }
-
-  // This comes last, so that a change in the journal still climbs whole, in one version a region.
-  climbs.catch_up(site, fault => { exit_code = report(exit_broken, fault) })
-  site.check_in_place()  // Otherwise it may have looked in another election's journal.
-  exit_code
-}
-
-// Goes through the journal once for each of `waits`, and waits that long for each importer that's
-// still alive. Returns the exit code.
-fn finish_abandoned(site: Site, waits: [Duration]) -> u8 {
-  // A report that's outdated now may have been applied before its importer died.
-  claim report_outdated never called
-
-  var exit_code: u8 = 0, failed_slots = Set<Text>()
-  for wait in waits {
-    for slot in journal.slots(site.top) {
-      if failed_slots.has(slot) { continue }
-      code = or_broken(() => finish_slot(site, slot, wait)) catch e {
-        failed_slots.add(slot)
-        report(exit_broken, "can't finish the change in journal/{slot}: {e.message}")
-      }
-
-      exit_code = worse(exit_code, code)
-    }
-  }
-
-  exit_code
-}
-
-fn finish_slot(site: Site, slot: Str, wait: Duration) -> u8 {
-  claim if succeeds {
-    journal.adopt returned none or journal.Entry.carry returned _
-  }
-
-  // A dead importer can't report its own conflicts, so whoever finishes its change does.
-  claim if succeeds {
-    every journal.Entry.carry(_) returned outcomes { result == conflict_code(outcomes) }
-  }
-
-  entry = journal.adopt(site, slot, wait) else return 0
-  changes.check_places(site, entry.changes)
-  outcomes = entry.carry()
-  Log.line("totals: finished an abandoned change: {system.unquoted_line(summary(outcomes))}")
-  exit_code = report_conflicts(entry.changes, outcomes)
-  entry.discard()
-  exit_code
-}
-
-// Unfinished work matters more than a conflict.
-fn worse(a: u8, b: u8) -> u8 {
-  if a == 0 or b == exit_broken { b } else { a }
-}
-
-fn summary(outcomes: [Outcome]) -> Text {
-  var applied = 0, repeated = 0, outdated = 0, conflicting = 0
-  for outcome in outcomes {
-    match outcome {
-      :applied => applied += 1
-      :repeated => repeated += 1
-      :outdated(_) => outdated += 1
-      :conflicting => conflicting += 1
-    }
-  }
-
-  "{applied} applied, {repeated} repeated, {outdated} outdated, {conflicting} conflicting"
-}
-
-// Returns the exit code.
-fn report_conflicts(batch: [Change], outcomes: [Outcome]) -> u8 {
-  require outcomes.size == batch.size
-  claim result == conflict_code(outcomes)
-
-  var exit_code: u8 = 0
-  for at, change in batch {
-    if outcomes[at] != :conflicting { continue }
-    message = "{change.place.title()} already has a different revision {change.report.revision}"
-    exit_code = report(exit_conflict, message)
-  }
-
-  exit_code
-}
-
-spec fn conflict_code(outcomes: [Outcome]) -> u8 {
-  if outcomes.has(:conflicting) { exit_conflict } else { 0 }
-}
-
-fn report_outdated(batch: [Change], outcomes: [Outcome]) {
-  require outcomes.size == batch.size
-
-  for place, gap in outdated.places(batch, outcomes) {
-    message = "{place.title()} is at revision {gap.standing}, so revision {gap.highest} is outdated"
-    Log.line("totals: {system.unquoted_line(message)}")
-  }
 }
 
 fn show(site: Site, region: Text?, options: Show) -> u8 {
