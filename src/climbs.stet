@@ -3,7 +3,7 @@
 // An importer holds one region's lock at a time, so importers can't deadlock. Every step is safe to
 // repeat, since a page only ever takes what's newer than it has.
 import ./changes { Change }
-import ./failures { Damaged, or_broken }
+import ./failures { Damaged }
 import ./pages { Page, Row, contents_of }
 import ./regions { Name, Region, nation }
 import ./reports { Outcome, Report }
@@ -100,55 +100,6 @@ fn by_parent(regions: [Region]) -> Map<Region, Set<Name>> {
   families
 }
 
-// Carries every version that's still climbing, whoever made it. This reads the whole site. A region
-// that fails is passed to `on_fault`, and only holds up what has to pass it.
-pub fn catch_up(site: Site, on_fault: fn(Str)) {
-  // It only moves what the polling places have already.
-  claim never uses deliver
-
-  _ = catch_up_below(site, site.latest(nation()), on_fault)
-
-  // Even if nothing was climbing, whoever published last may have been killed before its sync.
-  site.make_durable(nation())
-}
-
-// Returns whether anything was climbing below this page, which may have a newer version by then.
-fn catch_up_below(site: Site, page: Page, on_fault: fn(Str)) -> Bool {
-  var climbing = Set<Name>()
-  for name, _ in page.rows {
-    if catch_up_child(site, page, name, on_fault) { climbing.add(name) }
-  }
-
-  if climbing.is_empty() { return false }
-  absorb(site, page.region, climbing)
-  true
-}
-
-// Returns whether the child is ahead of its parent's row, once it has caught up itself.
-fn catch_up_child(site: Site, parent: Page, name: Name, on_fault: fn(Str)) -> Bool {
-  require parent.rows.has(name)
-
-  or_broken(() => {
-    child = latest_child(site, parent, name)
-    catch_up_below(site, child, on_fault) or child.version > parent.rows[name].version
-  }) catch e {
-    on_fault(e.message)
-    false
-  }
-}
-
-// Like an import, recovery mustn't build on a page that has gone back behind its parent's row.
-fn latest_child(site: Site, parent: Page, name: Name) -> Page {
-  require parent.rows.has(name)
-
-  child = site.child(parent, name).latest
-  if child.candidates != parent.candidates or not parent.can_take(name, child.row()) {
-    fail Damaged { message: "the page of {child.region.title()} doesn't fit its parent's" }
-  }
-
-  child
-}
-
 fn deliver(site: Site, place: Region, report: Report) -> Outcome {
   require place.is_place()
 
@@ -183,7 +134,7 @@ fn deliver(site: Site, place: Region, report: Report) -> Outcome {
 }
 
 // Brings these children up to date in their parent's page, along with any others that are waiting.
-fn absorb(site: Site, parent: Region, children: Set<Name>) {
+pub fn absorb(site: Site, parent: Region, children: Set<Name>) {
   require not parent.is_place()
 
   // Each row is what was read from the child that it's filed under.

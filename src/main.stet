@@ -6,7 +6,6 @@ import io
 import ./audits
 import ./backlogs
 import ./changes
-import ./climbs
 import ./failures { Broken, Refused, or_broken }
 import ./forecasts { Turnout }
 import ./journal
@@ -37,7 +36,7 @@ claim never uses files except [
 ]
 
 // A page is only published for a change that's in the journal, or one that's climbing already.
-claim never uses sites.Turn.publish except [journal.Entry.carry, climbs.catch_up]
+claim never uses sites.Turn.publish except [journal.Entry.carry, recovery.catch_up]
 
 // A path may come to lead to another site, so a site's files are only reached through a folder that
 // is held open. See `run` too.
@@ -72,7 +71,7 @@ claim before journal.Entry.discard(entry) inside import_reports, recovery.finish
 }
 
 // A region is only locked to carry a change, and nothing sleeps except to wait for a lock.
-claim never uses Site.take_turn except [journal.Entry.carry, climbs.catch_up]
+claim never uses Site.take_turn except [journal.Entry.carry, recovery.catch_up]
 claim never uses Timer.sleep except [io.Folder.lock]
 
 // Carries polling results up a tree of regional pages whose parts always add up.
@@ -160,7 +159,7 @@ fn candidate_names(words: [Text]) -> List<Name> {
 
 fn import_reports(site: Site, reports: cli.FileOrDash) -> u8 {
   // That would read the whole site.
-  claim never uses climbs.catch_up
+  claim never uses recovery.catch_up
 
   // A file that's refused changes nothing.
   claim before journal.adopt(_, _, _) { changes.read returned _ }
