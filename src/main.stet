@@ -18,13 +18,14 @@ import ./pages { Page, Version }
 import ./recovery
 import ./regions { Name, Region, is_printable, name_rule, nation }
 import ./sections { Depth, Section }
+import ./setup
 import ./sites { Site }
 import ./views
 
 // Any code may read files, but only the functions that follow `files.read` here may change them.
 claim never uses files except [
   files.read,
-  sites.create,
+  setup.create_site,
   Site.open_to_edit,
   Site.take_turn,
   Site.make_durable,
@@ -134,7 +135,7 @@ fn run(command: Command) -> u8 {
 fn init(folder: Path, map: cli.FileOrDash, options: Init) -> u8 {
   candidates = candidate_names(options.candidates)
   first_pages = maps.first_pages(read_input(map.path()), candidates)
-  sites.create(folder, first_pages)
+  setup.create_site(folder, first_pages)
   place_count = first_pages.count(page => page.region.is_place())
   print(place_count.with_noun("polling place", "polling places"))
   0

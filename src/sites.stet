@@ -1,60 +1,15 @@
-// Keeps the tree of pages on disk. The nation's folder is SITE/nation, and each region's has:
-//
-//   page.json        its latest page
-//   version-N.json   each earlier page, which never changes
-//   waiting/         an empty file for each child with a version that may not be absorbed yet
-//   regions/         a folder for each child
-//
-// Many backups drop empty folders, so a missing waiting/ is the same as an empty one.
+// Opens a site, and reads and changes its pages.
 import io
 import json
 import ./failures { Damaged, Refused }
-import ./journal
+import ./layout { folder_of, latest_file, tree_name, version_file, waiting_folder }
 import ./pages { Page, Row, Version, follows }
 import ./regions { Name, Region }
 
 // Both folders are held open, so it stays the same site whatever is moved, or put at its path.
 pub type Site { pub readonly top: io.Folder, tree: io.Folder }
 
-const tree_name = "nation"
-const draft_name = ".nation-draft"
-
-// Builds the tree under another name and then renames it, so that it appears whole or not at all.
-pub fn create(path: Path, first_pages: [Page]) {
-  top = io.Folder.open_or_create(path)
-  _lock = top.lock(wait: 0s) catch io.Error { reason: :busy, .. } {
-    fail Refused { message: "another init is at work on the site" }
-  }
-
-  if top.exists(tree_name) {
-    top.sync()  // The init that made it may have died before this.
-    fail Refused { message: "the site already has an election" }
-  }
-
-  if journal.unfinished_count(top) > 0 {
-    fail Refused { message: "the site's journal has an unfinished import from an earlier election" }
-  }
-
-  top.remove_tree(draft_name)
-  top.make_folders(draft_name, durable: false)
-  draft = top.subfolder(draft_name)
-  for page in first_pages {
-    // A parent's folder is made on the way to its waiting/.
-    folder = if page.region.is_place() {
-      folder_of(page.region)
-    } else {
-      waiting_folder(page.region)
-    }
-
-    draft.make_folders(folder, durable: false)
-    draft.save(latest_file(page.region), json.encode(page), durable: false)
-  }
-
-  draft.sync_tree()
-  top.rename(draft_name, tree_name)
-}
-
-// These return the site that `create` made in that folder.
+// These return the site that `init` made in that folder.
 pub fn Site.open_to_read(path: Path) -> Site { open(() => io.Folder.open_to_read(path)) }
 pub fn Site.open_to_edit(path: Path) -> Site { open(() => io.Folder.open_to_edit(path)) }
 
@@ -305,18 +260,3 @@ fn Site.read_page(self, file: Str, region: Region) -> Page {
 
   page
 }
-
-// These paths start at the nation's folder.
-fn latest_file(region: Region) -> Text { path_in(region, "page.json") }
-
-fn version_file(region: Region, version: Version) -> Text {
-  path_in(region, "version-{version}.json")
-}
-
-fn waiting_folder(region: Region) -> Text { path_in(region, "waiting") }
-
-fn path_in(region: Region, name: Str) -> Text {
-  if region.names.is_empty() { name } else { "{folder_of(region)}/{name}" }
-}
-
-fn folder_of(region: Region) -> Text { region.names.map(name => "regions/{name}").join("/") }
