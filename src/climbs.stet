@@ -5,9 +5,10 @@
 import ./changes { Change }
 import ./failures { Damaged }
 import ./pages { Page, Row, contents_of }
+import ./publishing { Turn, durable_row, make_durable, take_turn }
 import ./regions { Name, Region, nation }
 import ./reports { Outcome, Report }
-import ./sites { Site, Turn }
+import ./sites { Site }
 
 // Returns what became of each change. By then the nation's page has it or a later one, durably.
 pub fn carry(site: Site, changes: [Change]) -> List<Outcome> {
@@ -24,16 +25,13 @@ pub fn carry(site: Site, changes: [Change]) -> List<Outcome> {
     every change in changes { has_climbed(change, parent.names.size + 1) }
   }
 
-  // It ends by syncing the nation's page, once every change has climbed all the way.
-  claim before Site.make_durable(_, region) {
-    if region.names.is_empty() {
-      every change in changes { has_climbed(change, 0) }
-    }
+  // Every change climbs all the way, and the nation's page is synced after the last step of that.
+  claim if succeeds {
+    every change in changes { has_climbed(change, 0) } and is_nation_synced()
   }
 
   claim if succeeds {
-    every change in changes { has_climbed(change, 0) }
-      and any Site.make_durable(_, region) returned _ { region.names.is_empty() }
+    after absorb(_, _, _) returned _ { is_nation_synced() }
   }
 
   outcomes = changes.map(change => deliver(site, change.place, change.report))
@@ -65,7 +63,7 @@ pub fn carry(site: Site, changes: [Change]) -> List<Outcome> {
     spec depth -= 1
   }
 
-  site.make_durable(nation())
+  make_durable(site, nation())
   outcomes
 }
 
@@ -77,6 +75,10 @@ spec fn has_climbed(change: Change, depth: Int) -> Bool {
       parent.names == change.place.names[..at] and children.has(change.place.names[at])
     }
   }
+}
+
+spec fn is_nation_synced() -> Bool {
+  any make_durable(_, region) returned _ { region.names.is_empty() }
 }
 
 fn by_parent(regions: [Region]) -> Map<Region, Set<Name>> {
@@ -106,7 +108,7 @@ fn deliver(site: Site, place: Region, report: Report) -> Outcome {
   // The outcome is judged against the page that was read under the lock, and it's only called
   // applied if it was published.
   claim if succeeds {
-    any Site.take_turn(_, region) returned turn {
+    any take_turn(_, region) returned turn {
       region == place and result == report.outcome(turn.page.report)
     }
   }
@@ -117,13 +119,13 @@ fn deliver(site: Site, place: Region, report: Report) -> Outcome {
 
   // A conflicting report is published too, unless the place has that content already.
   claim if succeeds and result == :conflicting {
-    any Site.take_turn(_, _) returned turn { contents_of(turn.page).has(report) }
+    any take_turn(_, _) returned turn { contents_of(turn.page).has(report) }
       or any Turn.publish(_, next) returned _ {
         next.region == place and contents_of(next).has(report)
       }
   }
 
-  turn = site.take_turn(place)
+  turn = take_turn(site, place)
   outcome = report.outcome(turn.page.report)
   next = turn.page.with_report(report) catch _ {
     fail Damaged { message: "a report doesn't fit the page of {place.title()}" }
@@ -140,7 +142,7 @@ pub fn absorb(site: Site, parent: Region, children: Set<Name>) {
   // Each row is what was read from the child that it's filed under.
   claim before Page.with_rows(_, arrivals) {
     every name, row in arrivals {
-      any Site.durable_row(_, child) returned found {
+      any durable_row(_, child) returned found {
         child.names == parent.names + [name] and found == row
       }
     }
@@ -159,19 +161,19 @@ pub fn absorb(site: Site, parent: Region, children: Set<Name>) {
     }
   }
 
-  turn = site.take_turn(parent)
+  turn = take_turn(site, parent)
   waiting = turn.take_waiting()
   var arrivals = Map<Name, Row>()
   for name in children {
     invariant every child in children { _rest.has(child) or arrivals.has(child) }
 
-    arrivals[name] = site.durable_row(parent.child(name))
+    arrivals[name] = durable_row(site, parent.child(name))
   }
 
   // Trouble with any other child is left to whoever carries its change, who still has to come here.
   for name in waiting {
     if children.has(name) { continue }
-    row = site.durable_row(parent.child(name)) catch _ { continue }
+    row = durable_row(site, parent.child(name)) catch _ { continue }
     if turn.page.can_take(name, row) { arrivals[name] = row }
   }
 

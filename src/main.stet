@@ -15,6 +15,7 @@ import ./notices {
 }
 import ./outdated
 import ./pages { Page, Version }
+import ./publishing
 import ./recovery
 import ./regions { Name, Region, is_printable, name_rule, nation }
 import ./sections { Depth, Section }
@@ -27,17 +28,17 @@ claim never uses files except [
   files.read,
   setup.create_site,
   Site.open_to_edit,
-  Site.take_turn,
-  Site.make_durable,
-  sites.Turn.publish,
-  sites.Turn.take_waiting,
+  publishing.take_turn,
+  publishing.make_durable,
+  publishing.Turn.publish,
+  publishing.Turn.take_waiting,
   journal.record,
   journal.adopt,
   journal.Entry.discard,
 ]
 
 // A page is only published for a change that's in the journal, or one that's climbing already.
-claim never uses sites.Turn.publish except [journal.Entry.carry, recovery.catch_up]
+claim never uses publishing.Turn.publish except [journal.Entry.carry, recovery.catch_up]
 
 // A path may come to lead to another site, so a site's files are only reached through a folder that
 // is held open. See `run` too.
@@ -72,7 +73,7 @@ claim before journal.Entry.discard(entry) inside import_reports, recovery.finish
 }
 
 // A region is only locked to carry a change, and nothing sleeps except to wait for a lock.
-claim never uses Site.take_turn except [journal.Entry.carry, recovery.catch_up]
+claim never uses publishing.take_turn except [journal.Entry.carry, recovery.catch_up]
 claim never uses Timer.sleep except [io.Folder.lock]
 
 // Carries polling results up a tree of regional pages whose parts always add up.

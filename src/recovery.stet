@@ -7,6 +7,7 @@ import ./failures { Damaged, or_broken }
 import ./journal
 import ./notices { conflict_code, exit_broken, report, report_conflicts, summary }
 import ./pages { Page }
+import ./publishing { make_durable }
 import ./regions { Name, nation }
 import ./sites { Site }
 
@@ -74,7 +75,7 @@ fn catch_up(site: Site) -> u8 {
   below = catch_up_below(site, site.latest(nation()))
 
   // Even if nothing was climbing, whoever published last may have been killed before its sync.
-  site.make_durable(nation())
+  make_durable(site, nation())
   below.exit_code
 }
 
