@@ -20,7 +20,7 @@ pub fn audit(site: Site) -> Audit {
 fn audit_region(site: Site, region: Region, candidates: [Name], edit counts: Audit) -> List<Tally> {
   // The parent is read before its children, so importers can only make them newer than it names.
   latest = site.latest(region)
-  _ = site.is_kept(latest)  // It needn't be, but no other page may be kept in its place.
+  if site.is_kept(region, latest.version) { site.check_kept_copy(latest) }
   var child_totals = Map<Name, List<Tally>>()
   for name, row in latest.rows {
     totals = audit_region(site, region.child(name), candidates, edit counts)

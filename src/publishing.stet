@@ -71,7 +71,7 @@ pub fn Turn.publish(take self, next: Page) {
 
   // The old page is put away first, so a version that has been named can always be read.
   claim before io.Folder.save(_, _, _, _, _) {
-    any Site.is_kept(_, kept) returned true { identical(kept, @page) }
+    any Site.check_kept_copy(_, kept) returned _ { identical(kept, @page) }
       or io.Folder.save_new(
         @site.tree,
         version_file(@page.region, @page.version),
@@ -88,7 +88,9 @@ pub fn Turn.publish(take self, next: Page) {
   }
 
   make_durable(@site, @page.region)
-  if not @site.is_kept(@page) {
+  if @site.is_kept(@page.region, @page.version) {
+    @site.check_kept_copy(@page)
+  } else {
     @site.tree.save_new(version_file(@page.region, @page.version), json.encode(@page))
   }
 

@@ -49,8 +49,7 @@ pub fn Site.latest(self, region: Region) -> Page {
   next = page.version + 1
 
   // Importers may have moved on since the first read, so only a second one can tell.
-  if @tree.exists(version_file(region, next))
-      and @read_page(latest_file(region), region).version < next {
+  if @is_kept(region, next) and @read_page(latest_file(region), region).version < next {
     fail Damaged {
       message: "the page of {region.title()} has gone back to version {page.version}, "
         + "since version {next} is kept",
@@ -60,14 +59,17 @@ pub fn Site.latest(self, region: Region) -> Page {
   page
 }
 
-// Whether a latest page is among the old versions already, as after a publisher's death. Fails if
-// another page is kept under its number.
-pub fn Site.is_kept(self, latest: Page) -> Bool {
-  file = version_file(latest.region, latest.version)
-  if not @tree.exists(file) { return false }
-  if @read_page(file, latest.region) == latest { return true }
+// Whether that version is among the region's old ones. The latest may be too, if whoever was about
+// to replace it died.
+pub fn Site.is_kept(self, region: Region, version: Version) -> Bool {
+  @tree.exists(version_file(region, version))
+}
+
+// Fails unless the old version with this page's number is the same page.
+pub fn Site.check_kept_copy(self, page: Page) {
+  if @read_page(version_file(page.region, page.version), page.region) == page { return }
   fail Damaged {
-    message: "the page of {latest.region.title()} isn't the version {latest.version} that's kept",
+    message: "the page of {page.region.title()} isn't the version {page.version} that's kept",
   }
 }
 
