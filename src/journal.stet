@@ -44,57 +44,64 @@ pub fn record(site: Site, changes: [Change]) -> Entry {
     any lock_if_free(_, _) returned some(slot) { identical(folder, slot.folder) }
   }
 
+  // The election may have been replaced since these changes were checked against it. They mustn't
+  // enter the new one's journal even briefly, since a death would leave them there.
   site.check_in_place()
+  slot = save_in_free_slot(site.top, json.encode(Saved { changes }))
 
+  // From now on `init` refuses the folder, but it may have started a new election just before.
+  site.check_in_place() catch Damaged(e) {
+    slot.folder.remove(entry_file)
+    fail e
+  }
+
+  Entry { changes, site, slot }
+}
+
+// Saves the entry durably in the first slot that's free, which may be a new one.
+fn save_in_free_slot(top: io.Folder, entry: [u8]) -> LockedSlot {
   // Its sync also keeps the tree's own name, which an init that was killed may not have synced.
-  site.top.make_folders(journal_folder)
+  top.make_folders(journal_folder)
 
-  earlier_slots = slots(site.top)
-  var number = 0, was_new_slot_denied = false
+  var denials = Denials { earlier_slots: slots(top) }, number = 0
   loop {
     name = "{number}"
+    saved = save_if_free(top, name, entry) catch e {
+      if e.reason is not :denied or not denials.pass_over(name) { fail e }
+      none
+    }
+
+    if take saved is some(slot) { return slot }
     number += 1
-
-    // Another user's slot may be closed to this one, or read-only. So may a new one, if they have
-    // just made it. But if a second new one is too, the trouble is this user's own.
-    saved = save_if_free(site, name, changes) catch e {
-      if e.reason is not :denied { fail e }
-      if not earlier_slots.has(name) {
-        if was_new_slot_denied { fail e }
-        was_new_slot_denied = true
-      }
-
-      continue
-    }
-
-    slot = take saved else continue
-
-    // From now on `init` refuses the folder, but it may have started a new election just before.
-    site.check_in_place() catch Damaged(e) {
-      slot.folder.remove(entry_file)
-      fail e
-    }
-
-    return Entry { changes, site, slot }
   }
 }
 
-fn save_if_free(site: Site, name: Str, changes: [Change]) -> LockedSlot? {
-  slot = try lock_if_free(site, name)
-  site.top.sync(journal_folder)
-  slot.folder.save(entry_file, json.encode(Saved { changes }))
+// Another user's slot may be closed to this one, or read-only. So may a new one, if they have just
+// made it. But if a second new one is too, the trouble is this user's own.
+type Denials { earlier_slots: List<Text>, new_slot_count: Int = 0 }
+
+// Counts a slot that was denied, and returns whether to go on to the next.
+fn Denials.pass_over(edit self, name: Str) -> Bool {
+  if not @earlier_slots.has(name) { @new_slot_count += 1 }
+  @new_slot_count < 2
+}
+
+fn save_if_free(top: io.Folder, name: Str, entry: [u8]) -> LockedSlot? {
+  slot = try lock_if_free(top, name)
+  top.sync(journal_folder)
+  slot.folder.save(entry_file, entry)
   slot
 }
 
 // Returns none if the slot is in use, or holds changes that were abandoned.
-fn lock_if_free(site: Site, name: Str) -> LockedSlot? {
+fn lock_if_free(top: io.Folder, name: Str) -> LockedSlot? {
   claim before io.Folder.exists(_, _) { try_lock(_, name, _) returned some(_) }
   claim if succeeds and result is some(slot) {
     io.Folder.exists(slot.folder, entry_file) returned false
   }
 
-  site.top.make_folders(slot_folder(name), durable: false)
-  slot = try try_lock(site, name, wait: 0s)
+  top.make_folders(slot_folder(name), durable: false)
+  slot = try try_lock(top, name, wait: 0s)
   if slot.folder.exists(entry_file) { none } else { slot }
 }
 
@@ -128,8 +135,11 @@ pub fn adopt(site: Site, name: Str, wait: Duration) -> Entry? {
   }
 
   if not is_unfinished(site.top, name) { return none }
-  slot = try try_lock(site, name, wait)
+  slot = try try_lock(site.top, name, wait)
   bytes = slot.folder.read(entry_file) catch io.Error { reason: :missing, .. } { return none }
+
+  // If the election was replaced before that read, the entry may be the new one's. It would then be
+  // applied to the old pages, and lost to its own.
   site.check_in_place()
   saved = json.decode_saved<Saved>(bytes) catch e {
     fail Damaged { message: "its entry in the journal is damaged: {e}" }
@@ -150,8 +160,8 @@ pub fn Entry.carry(self) -> List<Outcome> {
 
 pub fn Entry.discard(self) { @slot.folder.remove(entry_file) }
 
-fn try_lock(site: Site, name: Str, wait: Duration) -> LockedSlot? {
-  folder = site.top.subfolder(slot_folder(name))
+fn try_lock(top: io.Folder, name: Str, wait: Duration) -> LockedSlot? {
+  folder = top.subfolder(slot_folder(name))
   lock = folder.lock(wait) catch io.Error { reason: :busy, .. } { return none }
   LockedSlot { folder, lock }
 }
