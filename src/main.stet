@@ -21,6 +21,7 @@ import ./regions { Name, Region, is_printable, name_rule, nation }
 import ./sections { Depth, Section }
 import ./setup
 import ./sites { Site }
+import ./slots
 import ./views
 
 // Any code may read files, but only the functions that follow `files.read` here may change them.
@@ -248,8 +249,7 @@ fn audit(site: Site) -> u8 {
   claim never uses files except [files.read]
 
   counts = audits.audit(site)
-  unfinished =
-    journal.unfinished_count(site.top).with_noun("unfinished import", "unfinished imports")
+  unfinished = slots.unfinished_count(site.top).with_noun("unfinished import", "unfinished imports")
   checked = "{counts.regions} regions and {counts.versions} versions"
   print("{checked} add up, with {counts.climbing} climbing and {unfinished}")
   0

@@ -10,6 +10,7 @@ import ./pages { Page }
 import ./publishing { make_durable }
 import ./regions { Name, nation }
 import ./sites { Site }
+import ./slots
 
 // Returns the exit code.
 pub fn recover(site: Site) -> u8 {
@@ -33,7 +34,7 @@ pub fn finish_abandoned(site: Site, waits: [Duration]) -> u8 {
 
   var exit_code: u8 = 0, failed_slots = Set<Text>()
   for wait in waits {
-    for slot in journal.slots(site.top) {
+    for slot in slots.names(site.top) {
       if failed_slots.has(slot) { continue }
       code = or_broken(() => finish_slot(site, slot, wait)) catch e {
         failed_slots.add(slot)

@@ -2,9 +2,9 @@
 import io
 import json
 import ./failures { Refused }
-import ./journal
 import ./layout { folder_of, latest_file, tree_name, waiting_folder }
 import ./pages { Page }
+import ./slots
 
 const draft_name = ".nation-draft"
 
@@ -20,7 +20,7 @@ pub fn create_site(path: Path, first_pages: [Page]) {
     fail Refused { message: "the site already has an election" }
   }
 
-  if journal.unfinished_count(top) > 0 {
+  if slots.unfinished_count(top) > 0 {
     fail Refused { message: "the site's journal has an unfinished import from an earlier election" }
   }
 
