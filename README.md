@@ -1,13 +1,14 @@
 # Totals That Climb the Map
 
-`totals` keeps an election's results in a tree of files: polling places, towns, states and the nation.
-Any number of importers can bring reports, corrections and withdrawals at once, and any of them may be
-killed. Readers always get tables whose parts add up, and are told whether the lead could still change.
-It runs on Linux, on a local disk.
+`totals` adds up an election's results as they come in. It keeps them in a folder, called a site, which has a
+page for each polling place, town and state, and one for the nation. Any number of importers can bring reports,
+corrections and withdrawals at once, and any of them may be killed. Readers always get tables whose parts add
+up, and are told whether the lead could still change. It runs on Linux, on a local disk.
 
 ## Try it
 
-Build it with `stet build -o totals`, and put `totals` on your PATH. Then, in an empty folder:
+Build it with `stet build -o totals`, and put `totals` on your PATH. Then run this in an empty folder. It
+starts an election, imports four reports and shows the nation's table.
 
 ```sh
 cat > map.csv <<END
@@ -36,6 +37,13 @@ Total           220  30          190         450
 Ada leads by 190, with 190 outstanding. The lead could still change.
 ```
 
+Each change makes a new version of a page, and each row names the version of the page that it came from.
+
+The outstanding votes are the most that may still come. They are the whole electorate of a place that hasn't
+reported or has withdrawn its report, everyone who isn't counted yet where the report is partial, and nobody
+where it's final. A lead is secure when it exceeds them. A correction, a withdrawal or a dispute can still
+undo it.
+
 | Command | What it does |
 |-|-|
 | `totals show site Ohio/Dayton` | Prints a region's latest table, which may be ahead of its parent's row |
@@ -46,23 +54,36 @@ Ada leads by 190, with 190 outstanding. The lead could still change.
 | `totals recover site` | Finishes dead importers' changes, waits for live ones, and carries up whatever is still climbing |
 | `totals audit site` | Checks every version of every page against the versions that it names |
 
-A report has all of its place's votes so far, and is `partial`, `final` or `withdrawn`. The highest
-revision stands, so it's always safe to send a file again.
+The exit code is 1 if the input was refused and nothing changed, 2 for a wrong command line, 3 if the
+disk failed or the site is damaged, and 4 if a report conflicted with another of the same revision.
 
-When every report that a file has for a place is outdated, `import` says so on standard error:
+## The two kinds of CSV
+
+**A map,** which `init` reads, has a line for each polling place. `state`, `town` and `place` name it, and
+`electorate` is how many people may vote there. A site holds one contest, and its map and candidates are fixed
+from then on.
+
+**A file of reports,** which `import` reads, has a line for each report, with these columns:
+
+| Column | What it holds |
+|-|-|
+| `state`, `town`, `place` | These name a place on the map |
+| `revision` | This is a whole number, such as a counter or a timestamp. A place's highest revision stands |
+| `status` | This is `partial`, `final` or `withdrawn` |
+| One for each candidate | This is all of their votes there so far. In a withdrawal it's empty or 0 |
+
+Each kind has a header with just its columns, in any order. It has to end with a newline, so that a file that
+was cut off in a number isn't taken for a lower count. One bad line, such as an unknown place or more votes
+than voters, refuses the whole file. Give `-` in place of a file's name to read standard input.
+
+It's always safe to send a file again. When every report that a file has for a place is outdated, `import` says
+so on standard error:
 
 ```
 totals: Ohio/Dayton/South is at revision 22, so revision 4 is outdated
 ```
 
-To get past a mistyped revision, send a higher one, such as 23 here. The largest revision,
-9,223,372,036,854,775,807, can't be replaced, so a dispute over it can't be settled.
-
-The exit code is 1 if the input was refused and nothing changed, 2 for a wrong command line, 3 if the
-disk failed or the site is damaged, and 4 if a report conflicted with another of the same revision.
-
-**Readers don't sync.** A version that was seen just before a power cut may be taken back, and its number
-used again for a different page.
+To get past a mistyped revision, send a higher one, such as 23 here.
 
 ## How many votes are still expected
 
@@ -81,9 +102,9 @@ Total           220  30        90         450
 Ada leads by 190, with 90 expected at 60% turnout. The lead could still change.
 ```
 
-A place that isn't final is expected to end with that share of its electorate, rounded up, or with its
-report's votes if that's more. Here North is final and South is past 60% already, which leaves West's 90.
-A disputed place is expected to end with the most that any of its contents gives.
+A final place expects no more votes. Any other is expected to end with that share of its electorate, rounded up,
+or with its report's votes if that's more. Here North is final and South is past 60% already, which leaves
+West's 90. A disputed place (see below) is expected to end with the most that any of its contents gives.
 
 **A turnout never makes a lead secure.** More people may vote than you expect, so a lead still has to
 exceed all the outstanding votes, which are 190 here.
@@ -105,8 +126,10 @@ END
 totals show site
 ```
 
-The import exits with 4, and South keeps both contents. It counts the fewest votes that either gives each
-candidate, which is 10 and 10, and the other 140 are outstanding. Every page above it says so:
+The import exits with 4, and South is now disputed. It keeps both contents, where a content is a report's
+status and votes. It counts the fewest votes that any content gives each candidate, which is 10 and 10. Since
+they're all final, the rest of the largest one's votes are outstanding, which is 140. Otherwise the rest of its
+electorate would be. Every page above it says so:
 
 ```
 Nation, version 2
@@ -145,9 +168,6 @@ Utah/Provo/West: withdrawn at revision 2, 150 outstanding
 In JSON, a total or a row's tally has `disputed` unless that count is zero. A disputed place has its first
 content in `report`, and the others in `rivals`.
 
-**Upgrade every importer and reader of a site together.** A build from before disputes takes any page that
-has one for damage, and exits with 3.
-
 ## Backups and damage
 
 **Stop the importers before you copy a site, and run `recover` and then `audit` on one that you restore.**
@@ -175,10 +195,6 @@ totals recover site
 totals audit site
 ```
 
-**A page that went back just one version can't be told that way,** since the page that it replaced wasn't
-kept yet. Its number may then be used again for a different page, as it is by that mend. Below the nation,
-it's still found if the parent names the lost version.
-
 ## Sharing a site among users
 
 Everyone who imports or recovers has to be able to read and write every folder and file of the site,
@@ -192,6 +208,33 @@ find site -type d -exec chmod g+s {} +
 Readers only have to read the files and list the folders. An importer passes over a journal slot that it may
 not write, but it can't clear away a dead importer's change from one. A page or a mark in `waiting/` that it
 may not write fails the import with exit code 3, and `recover` finishes that once the modes are mended.
+
+## Limits
+
+- After an importer dies, `show` gives the old table, even a secure lead, until the next `import` or `recover`.
+- A small import first finishes a dead importer's large one. A suspended importer holds up those that need its
+  lock, until it resumes or is killed.
+- Readers don't sync. A version that was seen just before a power cut may be taken back, and its number used
+  again for a different page.
+- Old versions are kept for ever, so a town's history grows with the square of its size if its places are sent
+  one by one. For 3,000 places that took 847 MB. A disputed place's grows likewise with its contents, and
+  3,000 of one revision took 212 MB.
+- The largest revision, 9,223,372,036,854,775,807, can't be replaced, so a dispute over it can't be settled.
+- A name such as `Total` or `Nation` can pass for part of a table. A name with one of a few private-use
+  characters, such as U+10FE80, can't be given to `show`, and some can't be made by `init`.
+- A link inside a site isn't followed, and gives exit code 3. The site's own path may be a link.
+- Move or replace a site whole. Nothing notices another election's files that are copied over it during an
+  import, or its journal beside another election's pages.
+- A page that was put back by just one version is only found if its parent names the lost one, which wasn't kept
+  yet. Otherwise that number may be used again for a different page, as it is when the nation's page is mended.
+- Upgrade every importer and reader of a site together. A build from before disputes takes any page that has one
+  for damage, and exits with 3.
+
+With 50,000 places on a four-core machine, `init` took 7 s and an import of one report 10 ms. A report for
+every place took 118 s from one importer and 26 s from sixteen, and `audit` took 4 s. With two reports for
+every place, the site took 830 MB. With every place disputed, `pending` took under a second and 56 MB.
+`show --turnout` took 0.4 s and 35 MB. `recover` took 0.4 s with nothing to do, and 4 s with every place
+climbing.
 
 ## How it works
 
@@ -207,101 +250,50 @@ may not write fails the import with exit code 3, and `recover` finishes that onc
   is moved or a link to it is switched.
 - A copy of a site needs all of its files, but none of its empty folders. Importers make those as needed.
 
-With 50,000 places on a four-core machine, `init` took 7 s and an import of one report 10 ms. A report
-for every place took 118 s from one importer and 26 s from sixteen, and `audit` took 4 s. With two reports
-for every place, the site took 830 MB. With every place disputed, `pending` took under a second and 56 MB.
-Each version of a disputed place has all of its contents so far, so 3,000 of one revision took 212 MB.
-`show --turnout` took 0.4 s and 35 MB for a nation of 50,000 places. `recover` took 0.6 s with nothing to do,
-and 4 s with every place climbing.
+## What's proved, and what's only tested
 
-## What's proved, and what isn't
+Each proof is about one process and the calls that it makes, from the cells of a CSV to just before anything is
+printed. None says which file a page is kept in, what a lock, a rename or a sync does, or what other processes
+and people do meanwhile. For those there are only tests. Simulations kill or pause the program, cut the power
+and fail the disk, src/model.tests compares it with a plain model, and test/election_night.py kills real
+processes.
 
-**Proved:**
-- Each candidate's count in a report is the number in the column with their name, and its revision and
-  status are those of its line. A file of reports that's refused changes nothing.
-- No report that was parsed is dropped. Where several lines have the same revision, status and counts, it's
-  only proved that one of them is kept.
-- Every page's total is the sum of its rows, for each candidate, the outstanding votes, the electorate and
-  the disputed places. An undisputed place's total is its report. No page counts more votes than it has voters.
-- A disputed place counts as one dispute, with the fewest votes that any content gives each candidate. The
-  rest of its largest content's sum is outstanding if they're all final, and otherwise the rest of its
-  electorate is. The same contents give the same total in any order.
-- A page is only published as the next version of the one that its importer read, with the same electorate
-  and children, and no row going back to an older version. A polling place's next version either brings a
-  higher revision, or adds one new content to those that it had.
-- A page takes every newer report, new content or newer row that fits its electorate and candidates, unless
-  the rows claim over 10^15 disputes. What it has already makes no new version. It takes all of the rows that
-  it's offered together, or refuses them all.
-- An importer asks for a region's lock, and gets it, before it reads the page that it will replace. Before
-  it saves the new one, it finds that page among the old versions, or syncs its folder and adds it there by a
-  call that replaces nothing. Publishing only ever saves over a region's latest page. Each row that a parent
-  absorbs is the version and total of a page that was read for that child, whose folder was then synced.
-- An import only succeeds once each of its reports has been offered to its place, and then that place to
-  its town, the town to its state and the state to the nation, in that order and whoever took their marks.
-  Whatever was new is published, and last the nation's folder is synced.
-- An importer asks for a durable save of all its reports, in a slot where it found no entry after it got
-  the lock. Whoever adopts an entry gets the lock first, and takes all the changes that it decodes.
-- Pages are only published while a journal entry is being carried, or `recover` is carrying what's still
-  climbing. That offers no report to any place, and an import never does it. An entry is only removed after
-  its climb has returned and its reports have been checked for conflicts.
-- An import that gets to its end works out an exit code of 4 just when one of its own reports has its place's
-  revision, but differs from the first content that came for it. So sending that first content again gives
-  0, though the place is still disputed.
-- An import that gets to its end works out that a place is outdated just when it has reports for that place,
-  and all of them were outdated. The message's two numbers are the file's highest revision for that place,
-  and the place's own revision at the time. Finishing an abandoned change names no outdated places.
-- The lead that's worked out for readers names the candidate with the most votes, and its margin is their
-  gap to the nearest rival. It's secure just when that exceeds the outstanding votes. However those fall,
-  nobody catches up with a secure leader. A correction, a withdrawal or a new dispute can still undo the
-  lead, even one that has been sent but hasn't climbed to that page yet.
-- A secure lead would be secure whichever content of each dispute on its page were true. That's proved in
-  three steps: for a place's total, from any page's rows to its total, and from a total to its lead. Joining
-  them up over a whole map is only tested.
-- The outstanding votes and the disputes of the places that `pending` works out add up to those of its page,
-  whatever it reads meanwhile, or else it fails. Of the places that it found, it keeps just those that are
-  disputed or aren't final, with the most outstanding first.
-- The expected votes that are worked out for a place follow the rules above, with or without a dispute. A
-  region's are the sum of its rows', and each row's come from a page with that child's name and the row's
-  version and total, whatever is read meanwhile, or else it fails.
-- A page's expected votes never exceed its outstanding votes, and equal them at 100% turnout.
-- A command opens its site's path once, and only reaches the site's files through folders that it has open.
-- `show`, `pending` and `audit` only read files. They take no lock and never sleep.
-- No index, conversion or sum in this program's own code can panic, apart from counting by ones. The few
-  panics that are written out aren't proved unreachable.
+**Totals add up.** It's proved that every total above a polling place is the sum of its page's rows, that no
+page counts more votes than voters, and that each row that a parent absorbs is the version and total of a page
+that was read for that child. The first pages' rows are only tested, and so is that named versions stay on disk.
 
-**Where the proofs stop:** each is about one process, and the calls that it makes. They don't say what
-flock, a rename or a sync does, which file a region's page is kept in, or what other importers do meanwhile.
-They begin at the cells that the CSV reader gives, and end before anything is printed or the program exits.
+**Reports are counted as they were sent.** It's proved that each candidate gets the number in their own column,
+that a refused file changes nothing, and that an import only succeeds once it has offered each of its reports to
+its place, and each page above that to the next. It's only tested that every line is read and goes to its own
+place, and that a successful import's reports stay in the nation's page.
 
-They also don't cover a site that's changed by hand. Move or replace a site whole: nothing notices another
-election's files that are copied over it during an import, or its journal beside another election's pages.
+**An older revision never replaces a newer one.** It's proved that a page is only published as the next
+version of one that was read after taking its lock, with no row or revision going back. It's only tested that
+the locks keep importers apart, and that the same reports give a site the same totals in any order.
 
-**Checked at run time:** a page is checked to add up whenever it's read, and a latest page not to be behind
-a version that's kept. `show --depth`, `show --turnout`, `pending` and `audit` check each row and the
-candidates against the child's version on disk, as `recover` does, and an importer does so on the way down
-to each of its places. The page that they start from isn't checked against its parent.
+**A dead importer's change is applied exactly once.** This is only tested, as is that `recover` brings up
+every place's latest version. Three parts are proved: an importer asks for a durable save of all its reports,
+a carried entry is only removed after its climb has ended, and what a page has already makes no new version.
 
-**Only tested:**
-- That the locks keep importers apart, that the journal outlasts a kill or a power cut, and that named
-  versions stay on disk. So it's only tested that a dead importer's change is applied exactly once, that a
-  successful import's reports stay in the nation's page, and that a reader never gets half a page.
-  Simulations kill or pause the program, cut the power and fail the disk at its file operations.
-  test/election_night.py does the killing with real processes.
-- That the same reports end in the same votes, outstanding votes and disputes on a whole site, whatever
-  their order, their repeats and their importers' deaths.
-- That `pending` finds and counts every place, even one with nothing outstanding, and the order of its ties.
-- That `show --turnout` succeeds on a sound site, even beside importers, and prints nothing on a damaged one.
-- That an importer checks the pages above its places before it changes anything, that damage elsewhere
-  doesn't stop it, and that it absorbs the children that others have marked.
-- That a command changes no other site, wherever in its work its own is moved, replaced or started over.
-- That a page that was put back is found, and that other importers, kills and power cuts don't pass for one.
-- That `recover` brings every place's latest version to the nation, and all that it can past damage.
-- That an importer passes over slots that it may not write. File modes stand in for a second user.
-- That a copy without its empty folders works just as the site does. src/copies.tests runs the same
-  commands on both.
-- Reading CSV, that every line's report is kept and goes to that line's place, the rules for names, the
-  first pages' rows, the printed tables, lists and JSON, the wording and order of the messages about conflicts and
-  outdated places, the exit code of `recover`, and what `audit` finds and counts.
+**The outstanding votes can't overturn a secure lead.** It's proved that a lead is secure just when its margin
+exceeds them, and that however they fall, nobody catches up. That it's secure whichever content of a dispute is
+true is proved for one level at a time, and only tested over a whole map.
 
-src/model.tests compares every region with a plain model, for three candidates, with disputes, with deaths,
-and with several importers at once.
+**Conflicts and outdated places are named.** For an import that gets to its end, it's proved which places it
+finds outdated, and that it chooses exit code 4 just when one of its reports has its place's revision but
+differs from the first content. The messages are only tested.
+
+**`pending` and `--turnout` agree with their page.** Unless they fail, it's proved that the pending places'
+outstanding votes add up to the page's, and that the expected votes follow the rules above, add up and never
+exceed the outstanding ones. It's only tested that both succeed on a sound site, and that `pending` finds
+every place.
+
+**Readers never wait, and a command stays with its site.** It's proved that `show`, `pending` and `audit` only
+read files and take no lock, and that a command opens its site's path at most once. It's only tested that a
+reader never gets half a page, and that a site can be moved, copied or shared. File modes stood in for a
+second user.
+
+**Damage is reported.** A page is checked to add up whenever it's read, and against its parent's row whenever
+a command steps down to it. The page that a command starts from isn't checked against its parent. What those
+checks and `audit` find is only tested. It's proved that no index, conversion or sum in this program's own
+code can panic, apart from counting by ones, but not that its few written-out panics can't be reached.
